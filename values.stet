@@ -1,0 +1,69 @@
+// What an answer can be, and where in a form it belongs.
+
+pub type Value = yes_no(Bool) | number(Int) | text(Text) | items(List<Text>)
+
+Value is Shown {
+  fn text(self) -> Text {
+    match self {
+      :yes_no(is_yes) => if is_yes { "yes" } else { "no" }
+      :number(number) => "{number}"
+      :text(text) => text
+      :items(items) => items.join(", ")
+    }
+  }
+}
+
+// The values that a question takes. `one_of` is answered with a text, and `many_of` and `list` with
+// items. A number's range includes both ends.
+pub type Kind =
+  | yes_no
+  | number(low: Int, high: Int)
+  | text
+  | one_of(List<Text>)
+  | many_of(List<Text>)
+  | list
+
+// Items can't repeat, because each one may name a round of a repeated section.
+pub fn Kind.accepts(self, value: Value) -> Bool {
+  match self {
+    :yes_no => value is :yes_no(_)
+    :number(low, high) => value is :number(number) and low <= number <= high
+    :text => value is :text(_)
+    :one_of(options) => value is :text(choice) and options.has(choice)
+    :many_of(options) => {
+      value is :items(items)
+        and items.is_sorted()
+        and are_distinct(items)
+        and items.all(item => options.has(item))
+    }
+    :list => value is :items(items) and are_distinct(items)
+  }
+}
+
+// Returns the value as it's stored, or none if it doesn't fit. The choices of a `many_of` are
+// sorted, so that ticking the same boxes in another order isn't a change.
+pub fn Kind.normalize(self, value: Value) -> Value? {
+  if @accepts(value) { return value }
+  :items(items) = value else return none
+  sorted = Value.items(items.sorted())
+  if self is :many_of(_) and @accepts(sorted) { sorted } else { none }
+}
+
+fn are_distinct(items: [Text]) -> Bool { Set.of(items).size == items.size }
+
+// One asking of a question. `rounds` has a name for each repeated section that the question is in,
+// outermost first.
+pub data Place { question: Text, rounds: List<Text> = [] }
+
+pub Place is Ordered
+
+Place is Shown {
+  fn text(self) -> Text { @question + @rounds.map(round => "[{round}]").join("") }
+}
+
+// A place, and the value that it has.
+pub data Fact { place: Place, value: Value }
+
+Fact is Shown {
+  fn text(self) -> Text { "{@place} = {@value}" }
+}
