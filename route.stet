@@ -1,0 +1,28 @@
+// Retraces the route through a form from the stored answers.
+
+import ./cursor { Cursor }
+import ./form { Form, Question }
+import ./memory { Context, Memory, Status }
+import ./values { Place }
+
+// A question on the route. `context` is none exactly when its status is `waiting`.
+pub data Stop { question: Frozen<Question>, place: Place, context: Context?, status: Status }
+
+pub data Route { stops: List<Stop> }
+
+pub fn retrace(form: Form, memory: Memory) -> Route {
+  var stops = List<Stop>(), cursor = Cursor.start(form)
+  while cursor.slot is some(slot) {
+    status = memory.status(slot.place, slot.question.kind, slot.context)
+    stops.push(Stop { question: slot.question, place: slot.place, context: slot.context, status })
+    cursor = cursor.after(form, status.value())
+  }
+
+  Route { stops }
+}
+
+pub fn Route.stop(self, place: Place) -> read Stop? {
+  from self
+
+  @stops.first_where(stop => stop.place == place)
+}
