@@ -25,7 +25,7 @@ pub type Instruction = ask(Frozen<Question>)
 
 pub type Form { instructions: List<Instruction> }
 
-pub fn Form.new(steps: [Step]) -> Form {
+pub fn Form.new(steps: [Step]) -> Form fails FormError {
   var builder = Builder {}
   builder.add_steps(steps)
   Form { instructions: builder.instructions }

@@ -25,19 +25,19 @@ pub type Memory { answers: Map<Place, List<Answer>> = Map() }
 pub fn Memory.new() -> Memory { Memory {} }
 
 // Returns the answers that were given at a place, in the order that their contexts first came up.
-pub fn Memory.at(self, place: Place) -> [Answer] {
+internal fn Memory.at(self, place: Place) -> [Answer] {
   from self
 
   if @answers.get(place) is some(answers) { answers } else { [] }
 }
 
 // Returns the value that was last given at a place in exactly this context.
-pub fn Memory.recall(self, place: Place, context: Context) -> Value? {
+internal fn Memory.recall(self, place: Place, context: Context) -> Value? {
   answers = @at(place)
   answers[try position_of(answers, context)].value
 }
 
-pub fn Memory.store(edit self, place: Place, context: Context, value: Value) {
+internal fn Memory.store(edit self, place: Place, context: Context, value: Value) {
   edit answers = @answers.get_or_insert(place, [])
   if position_of(answers, context) is some(position) {
     answers[position].value = value
@@ -48,7 +48,7 @@ pub fn Memory.store(edit self, place: Place, context: Context, value: Value) {
 
 // An answer that doesn't fit the question's kind is ignored, since it may have been stored under
 // an earlier version of the form.
-pub fn Memory.status(self, place: Place, kind: Kind, context: Context?) -> Status {
+internal fn Memory.status(self, place: Place, kind: Kind, context: Context?) -> Status {
   known = context else return :waiting
   if @recall(place, known) is some(value) and kind.accepts(value) { return :stands(value) }
   if nearest(@at(place), kind, known) is some(answer) { return :needs_confirming(answer) }
