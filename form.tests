@@ -16,3 +16,28 @@ test "every question can be answered" {
   expect Form([ask("a", each(Kind.number(2, 1), :one_of([])))]) fails :unanswerable("a")
   expect Form([ask("a", each(Kind.number(1, 1), :many_of([])))]) succeeds
 }
+
+test "a condition tests only earlier questions" {
+  condition = each(Condition.equals("b", :text("")), :custom(["b"], always_passes))
+  expect Form([:when(:any_of([condition]), [ask("b")])]) fails :not_earlier("b")
+}
+
+fn always_passes(_facts: [Fact]) -> Bool { true }
+
+test "a test that could never pass is refused" {
+  questions = [
+    ask("plan", :one_of(["free"])),
+    ask("days", :many_of(["Mon"])),
+    ask("n", :number(0, 3)),
+  ]
+  condition = each(
+    Condition.equals("plan", :text("fre")),
+    :includes("days", "Sun"),
+    :includes("plan", "free"),
+    :at_least("n", 4),
+    :at_least("plan", 0),
+  )
+
+  expect Form(questions + [Step.when(:none_of([condition]), [])]) fails :impossible_test(_)
+  expect Form(questions + [Step.when(:at_least("n", 3), [])]) succeeds
+}

@@ -14,6 +14,7 @@ pub type Place = values.Place
 pub type Fact = values.Fact
 
 pub type Question = form.Question
+pub type Condition = form.Condition
 pub type Step = form.Step
 pub type Form = form.Form
 pub type FormError = form.FormError
