@@ -3,7 +3,7 @@
 
 import ./form { Block, Condition, Form, Question }
 import ./memory { Context }
-import ./values { Fact, Place, Value }
+import ./values { Fact, Kind, Place, Value }
 
 // A question that the route reaches. It has no context while one that it depends on is unsettled.
 pub data Slot { question: Frozen<Question>, place: Place, context: Context? }
@@ -11,15 +11,23 @@ pub data Slot { question: Frozen<Question>, place: Place, context: Context? }
 pub type Cursor {
   pub readonly slot: Slot? = none,  // This is none at the end of the route.
   position: Size = 0,
+  sections: List<Section> = [],  // The repeated sections around the position, outermost first.
+  rounds: List<Text> = [],       // The current round of each.
   settled: List<Settled> = [],
   found: Map<Place, Found> = Map(),
 }
+
+// `start` is the position of the section's block.
+type Section { start: Size, end: Size, plan: Plan, rounds_begun: Size = 0 }
+
+type Plan = named(List<Text>) | while_yes(Text)
 
 // A standing answer. `basis` has its context, as indexes into the cursor's `settled`.
 type Settled { fact: Fact, basis: List<Size> }
 
 // What a later question finds when it refers to an earlier one. `answers` has indexes into the
-// cursor's `settled`.
+// cursor's `settled`. An answer at toy[Rex][2] is also listed under toy[Rex] and toy, which is
+// where the questions after each of those sections look.
 type Found { answers: List<Size> = [], is_unsettled: Bool = false }
 
 pub fn Cursor.start(form: Form) -> Cursor {
@@ -31,27 +39,41 @@ pub fn Cursor.start(form: Form) -> Cursor {
 // Moves on to the next question. `value` is the answer that stands at this one, if any does.
 pub fn Cursor.after(take self, form: Form, value: Value?) -> Cursor {
   slot = @slot.take() else return self
-  @record(slot, value)
+  @record(form, slot, value)
   @position += 1
   @seek_question(form)
   self
 }
 
-fn Cursor.record(edit self, slot: Slot, value: Value?) {
-  if value is some(standing) and @basis_of(slot.question) is some(basis) {
-    @found[slot.place] = Found { answers: [@settled.size] }
+fn Cursor.record(edit self, form: Form, slot: Slot, value: Value?) {
+  if value is some(standing) and @basis_of(form, slot.question) is some(basis) {
+    index = @settled.size
     @settled.push(Settled { fact: Fact { place: slot.place, value: standing }, basis })
+    @edit_found(slot.question.id, found => found.answers.push(index))
   } else {
-    @found[slot.place] = Found { is_unsettled: true }
+    @edit_found(slot.question.id, found => found.is_unsettled = true)
   }
 }
 
+fn Cursor.edit_found(edit self, id: Str, change: fn(edit Found)) {
+  for depth in 0..=@rounds.size {
+    change(edit @found.get_or_insert(Place { question: id, rounds: @rounds[..depth] }, Found {}))
+  }
+}
+
+// Moving through the form
+
 fn Cursor.seek_question(edit self, form: Form) {
-  while form.instruction(@position) is some(instruction) {
-    match instruction {
+  loop {
+    if @sections.last()?.end == @position {
+      @end_round(form)
+      continue
+    }
+
+    match form.instruction(@position) else return {
       :ask(question) => {
-        context = @basis_of(question).map(basis => @facts(basis).sorted_by(fact => fact.place))
-        @slot = Slot { question, place: Place { question: question.id }, context }
+        place = Place { question: question.id, rounds: @rounds }
+        @slot = Slot { question, place, context: @context_of(form, question) }
         return
       }
       :block(block) => @enter(form, block)
@@ -60,65 +82,101 @@ fn Cursor.seek_question(edit self, form: Form) {
 }
 
 fn Cursor.enter(edit self, form: Form, block: Block) {
-  :when(condition) = block.opening
-  match @holds(condition) {
-    some(true) => @position += 1
-    some(false) => @position = block.end
-    none => @leave_undecided(form, block)
+  plan: Plan = match block.opening {
+    :when(condition) => {
+      holds = @holds(form, condition) else return @leave_undecided(form, @position, block.end)
+      @position = if holds { @position + 1 } else { block.end }
+      return
+    }
+    :for_each(id, kind) => {
+      answers = @answers_to(form, id) else return @leave_undecided(form, @position, block.end)
+      :named(answers.flat_map(index => item_rounds(kind, @settled[index].fact.value)))
+    }
+    :times(id) => {
+      answers = @answers_to(form, id) else return @leave_undecided(form, @position, block.end)
+      :named(answers.flat_map(index => counted_rounds(@settled[index].fact.value)))
+    }
+    :while_yes(id) => :while_yes(id)
+  }
+
+  @begin_round(Section { start: @position, end: block.end, plan })
+}
+
+// The choices of a `many_of` are stored sorted, but are gone through as the question lists them.
+fn item_rounds(kind: Kind, value: Value) -> List<Text> {
+  :items(items) = value else panic("a standing answer fits its question")
+  if kind is :many_of(options) { options.filter(option => items.has(option)) } else { items }
+}
+
+fn counted_rounds(value: Value) -> List<Text> {
+  :number(count) = value else panic("a standing answer fits its question")
+  List.filled_by(count, index => "{index + 1}")
+}
+
+// Goes into the section's next round, or past the section if its plan has no more.
+fn Cursor.begin_round(edit self, take section: Section) {
+  @position = section.end
+  @rounds.push(match section.plan {
+    :named(names) => names.get(section.rounds_begun) else return
+    :while_yes(_) => "{section.rounds_begun + 1}"
+  })
+
+  @position = section.start + 1
+  section.rounds_begun += 1
+  @sections.push(section)
+}
+
+fn Cursor.end_round(edit self, form: Form) {
+  // This is read while the round is still open, so as to get its own answer.
+  goes_on = match @sections[@sections.size - 1].plan {
+    :named(_) => some(true)
+    :while_yes(id) => @any_answer(form, id, value => value == :yes_no(true))
+  }
+
+  section = @sections.remove(@sections.size - 1)
+  _ = @rounds.pop()
+  match goes_on {
+    some(true) => @begin_round(section)
+    some(false) => {}
+    none => @leave_undecided(form, section.start, section.end)
   }
 }
 
 // Skips a block that the route may yet go through. Whatever refers to its questions has to wait.
-fn Cursor.leave_undecided(edit self, form: Form, block: Block) {
-  for position in @position..block.end {
+fn Cursor.leave_undecided(edit self, form: Form, start: Size, end: Size) {
+  for position in start..end {
     if form.instruction(position) is :ask(question) {
-      @found[Place { question: question.id }] = Found { is_unsettled: true }
+      @edit_found(question.id, found => found.is_unsettled = true)
     }
   }
 
-  @position = block.end
+  @position = end
 }
 
-// Returns none if that depends on an answer that's unsettled.
-fn Cursor.holds(self, condition: Condition) -> Bool? {
-  match condition {
-    :equals(id, wanted) => @any_answer(id, value => value == wanted)
-    :includes(id, item) => @any_answer(id, value => value is :items(items) and items.has(item))
-    :at_least(id, least) => @any_answer(id, value => value is :number(number) and number >= least)
-    :custom(ids, passes) => {
-      var facts = List<Fact>()
-      for id in ids { facts.append(@facts(try @answers_to(id))) }
-      passes(facts)
-    }
-    :any_of(parts) => @any_is(true, parts)
-    :none_of(parts) => not try @any_is(true, parts)
-    :all_of(parts) => not try @any_is(false, parts)
-  }
+// Reading earlier answers. Each of these returns none if it depends on one that's unsettled.
+
+// Returns the standing answers to an earlier question, from the current round of each section that
+// it shares with the position, and from every round of its other sections. A question that the
+// route skipped has no answers, and is settled.
+fn Cursor.answers_to(self, form: Form, id: Str) -> List<Size>? {
+  position = form.position(id)
+  depth = @sections.count(section => section.start < position)
+  found = @found.get(Place { question: id, rounds: @rounds[..depth] }) else return []
+  if found.is_unsettled { none } else { found.answers }
 }
 
-fn Cursor.any_answer(self, id: Str, passes: fn(Value) -> Bool) -> Bool? {
-  (try @answers_to(id)).any(index => passes(@settled[index].fact.value))
+// A context is sorted, so that reordering the items of a section doesn't change it.
+fn Cursor.context_of(self, form: Form, question: Question) -> Context? {
+  var facts = @facts(try @basis_of(form, question))
+  facts.sort_with((a, b) => a.place < b.place)
+  facts
 }
 
-// One part with this outcome decides the matter, even if others are unsettled.
-fn Cursor.any_is(self, outcome: Bool, parts: [Condition]) -> Bool? {
-  var is_undecided = false
-  for part in parts {
-    match @holds(part) {
-      some(held) => if held == outcome { return true }
-      none => is_undecided = true
-    }
-  }
-
-  if is_undecided { none } else { false }
-}
-
-// Returns the answers that a question depends on, directly or through others, or none if any of
-// them is unsettled.
-fn Cursor.basis_of(self, question: Question) -> List<Size>? {
+// Returns the answers that a question depends on, directly or through others.
+fn Cursor.basis_of(self, form: Form, question: Question) -> List<Size>? {
   var basis = Set<Size>()
   for id in question.depends_on {
-    for index in try @answers_to(id) {
+    for index in try @answers_to(form, id) {
       // An answer that's already there has brought its own basis.
       if not basis.has(index) {
         basis.add(index)
@@ -130,11 +188,37 @@ fn Cursor.basis_of(self, question: Question) -> List<Size>? {
   basis.keys()
 }
 
-// Returns the standing answers to an earlier question, or none if it's unsettled. A question that
-// the route skipped has no answers, and is settled.
-fn Cursor.answers_to(self, id: Str) -> List<Size>? {
-  found = @found.get(Place { question: id }) else return []
-  if found.is_unsettled { none } else { found.answers }
+fn Cursor.holds(self, form: Form, condition: Condition) -> Bool? {
+  match condition {
+    :equals(id, wanted) => @any_answer(form, id, value => value == wanted)
+    :includes(id, item) => @any_answer(form, id, value => value is :items(all) and all.has(item))
+    :at_least(id, least) => @any_answer(form, id, value => value is :number(n) and n >= least)
+    :custom(ids, passes) => {
+      var facts = List<Fact>()
+      for id in ids { facts.append(@facts(try @answers_to(form, id))) }
+      passes(facts)
+    }
+    :any_of(parts) => @any_is(form, true, parts)
+    :none_of(parts) => not try @any_is(form, true, parts)
+    :all_of(parts) => not try @any_is(form, false, parts)
+  }
+}
+
+fn Cursor.any_answer(self, form: Form, id: Str, passes: fn(Value) -> Bool) -> Bool? {
+  (try @answers_to(form, id)).any(index => passes(@settled[index].fact.value))
+}
+
+// One part with this outcome decides the matter, even if others are unsettled.
+fn Cursor.any_is(self, form: Form, outcome: Bool, parts: [Condition]) -> Bool? {
+  var is_undecided = false
+  for part in parts {
+    match @holds(form, part) {
+      some(held) => if held == outcome { return true }
+      none => is_undecided = true
+    }
+  }
+
+  if is_undecided { none } else { false }
 }
 
 fn Cursor.facts(self, indexes: [Size]) -> List<Fact> { indexes.map(index => @settled[index].fact) }

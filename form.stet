@@ -1,7 +1,7 @@
 // The programmer's description of the questions and the routing between them. It's checked once,
 // and flattened into a list of instructions for a cursor to follow.
 
-import ./values { Fact, Kind, Value }
+import ./values { Fact, Kind, Value, are_distinct }
 
 // `depends_on` has the ids of the earlier questions that give this one its meaning.
 pub data Question { id: Text, text: Text, kind: Kind, depends_on: List<Text> = [] }
@@ -17,17 +17,26 @@ pub type Condition =
   | any_of(List<Condition>)
   | none_of(List<Condition>)
 
+// The last three are repeated sections, each driven by the question whose id it has. `for_each` has
+// a round named after each item of an earlier `list` or `many_of`. The others' rounds are named
+// "1", "2" and so on: `times` has as many as an earlier number says, and `while_yes` goes round
+// again whenever a question inside it is answered with yes.
 pub type Step =
   | ask(Question)
   | when(Condition, List<Step>)
   | either(Condition, List<Step>, List<Step>)  // The first list is for when the condition holds.
+  | for_each(Text, List<Step>)
+  | times(Text, List<Step>)
+  | while_yes(Text, List<Step>)
 
 // A mistake in a form. Each case has the id of the question concerned.
 pub type FormError =
   | repeated_id(Text)
   | not_earlier(Text)
   | unanswerable(Text)
+  | repeated_option(Text)
   | impossible_test(Text)
+  | cannot_drive_section(Text)
 
 FormError is Shown {
   fn text(self) -> Text {
@@ -35,7 +44,9 @@ FormError is Shown {
       :repeated_id(id) => "two questions have the id {id}"
       :not_earlier(id) => "{id} is used before it's asked, or isn't a question"
       :unanswerable(id) => "no value could answer {id}"
+      :repeated_option(id) => "{id} lists an option twice"
       :impossible_test(id) => "a condition tests {id} for an answer that it can't have"
+      :cannot_drive_section(id) => "{id} is of the wrong kind, or misplaced, for its section"
     }
   }
 }
@@ -43,24 +54,32 @@ FormError is Shown {
 // A block's body is the instructions that follow it, up to the position `end`.
 pub data Block { opening: Opening, end: Size }
 
-pub type Opening = when(Condition)
+pub type Opening = when(Condition) | for_each(Text, Kind) | times(Text) | while_yes(Text)
 
 pub type Instruction = ask(Frozen<Question>) | block(Block)
 
-pub type Form { instructions: List<Instruction> }
+pub type Form { instructions: List<Instruction>, positions: Map<Text, Size> }
 
 pub fn Form.new(steps: [Step]) -> Form fails FormError {
   var builder = Builder {}
   builder.add_steps(steps)
-  Form { instructions: builder.instructions }
+  Form { instructions: builder.instructions, positions: builder.positions }
 }
 
 internal fn Form.instruction(self, position: Size) -> read Instruction? {
   @instructions.get(position)
 }
 
-// `kinds` has the questions that have been added so far, which are all that a step may refer to.
-type Builder { instructions: List<Instruction> = [], kinds: Map<Text, Kind> = Map() }
+internal fn Form.position(self, id: Str) -> Size {
+  @positions.get(id) else panic("a form only refers to its own questions")
+}
+
+type Builder {
+  instructions: List<Instruction> = [],
+  positions: Map<Text, Size> = Map(),
+  kinds: Map<Text, Kind> = Map(),  // The questions so far, which are all that a step may refer to.
+  repeated: Set<Text> = Set(),  // Those in sections that have ended, so they may have many answers.
+}
 
 fn Builder.add_steps(edit self, steps: [Step]) {
   for step in steps {
@@ -71,6 +90,9 @@ fn Builder.add_steps(edit self, steps: [Step]) {
         @add_branch(condition, body)
         @add_branch(:none_of([condition]), otherwise)
       }
+      :for_each(id, body) => @add_for_each(id, body)
+      :times(id, body) => @add_times(id, body)
+      :while_yes(id, body) => @add_while_yes(id, body)
     }
   }
 }
@@ -78,22 +100,59 @@ fn Builder.add_steps(edit self, steps: [Step]) {
 fn Builder.add_question(edit self, question: Question) {
   if @kinds.has(question.id) { fail FormError.repeated_id(question.id) }
   if not is_answerable(question.kind) { fail FormError.unanswerable(question.id) }
+  if question.kind is (:one_of(options) | :many_of(options)) and not are_distinct(options) {
+    fail FormError.repeated_option(question.id)
+  }
+
   for id in question.depends_on { _ = @earlier_kind(id) }
   @kinds[question.id] = question.kind
+  @positions[question.id] = @instructions.size
   @instructions.push(:ask(Frozen.of(question)))
 }
 
 fn Builder.add_branch(edit self, condition: Condition, body: [Step]) {
-  start = @instructions.size
-  @instructions.push(:block(Block { opening: :when(@checked(condition)), end: start }))
-  @add_steps(body)
-  @close_block(start)
+  _ = @add_block(:when(@checked(condition)), body)
 }
 
-fn Builder.close_block(edit self, start: Size) {
-  end = @instructions.size
-  :block(block) = edit @instructions[start] else panic("a block was opened here")
-  block.end = end
+fn Builder.add_for_each(edit self, id: Str, body: [Step]) {
+  kind = @driver_kind(id)
+  if kind is not (:list | :many_of(_)) { fail FormError.cannot_drive_section(id) }
+  @end_section(@add_block(:for_each(id, kind), body))
+}
+
+fn Builder.add_times(edit self, id: Str, body: [Step]) {
+  is_count = @driver_kind(id) is :number(low, _) and low >= 0
+  if not is_count { fail FormError.cannot_drive_section(id) }
+  @end_section(@add_block(:times(id), body))
+}
+
+// The question has to be inside the section, or one yes would keep it going forever.
+fn Builder.add_while_yes(edit self, id: Str, body: [Step]) {
+  start = @add_block(:while_yes(id), body)
+  is_inside = @positions.get(id) is some(position) and position > start
+  if not is_inside or @driver_kind(id) != :yes_no { fail FormError.cannot_drive_section(id) }
+  @end_section(start)
+}
+
+// Returns the block's position.
+fn Builder.add_block(edit self, opening: Opening, body: [Step]) -> Size {
+  start = @instructions.size
+  @instructions.push(:block(Block { opening, end: start }))
+  @add_steps(body)
+  @instructions[start] = :block(Block { opening, end: @instructions.size })
+  start
+}
+
+fn Builder.end_section(edit self, start: Size) {
+  for instruction in @instructions[start..] {
+    if instruction is :ask(question) { @repeated.add(question.id) }
+  }
+}
+
+// A question can only drive a section if it has at most one answer there.
+fn Builder.driver_kind(self, id: Str) -> Kind {
+  if @repeated.has(id) { fail FormError.cannot_drive_section(id) }
+  @earlier_kind(id)
 }
 
 // Returns the condition with its values written as answers are stored. A test that can never pass

@@ -41,3 +41,25 @@ test "a test that could never pass is refused" {
   expect Form(questions + [Step.when(:none_of([condition]), [])]) fails :impossible_test(_)
   expect Form(questions + [Step.when(:at_least("n", 3), [])]) succeeds
 }
+
+test "a section is driven by a question of the right kind, with one answer" {
+  questions = [
+    ask("n", :number(0, 3)),
+    ask("signed", :number(-1, 3)),
+    ask("outside", :yes_no),
+    :times("n", [ask("inner", :number(0, 3))]),
+  ]
+
+  section = each(
+    Step.for_each("n", []),
+    :times("outside", []),
+    :times("signed", []),
+    :times("inner", []),
+    :while_yes("outside", [ask("a")]),
+    :while_yes("missing", [ask("a")]),
+    :while_yes("a", [ask("a")]),
+    :while_yes("a", [:times("n", [ask("a", :yes_no)])]),
+  )
+
+  expect Form(questions + [section]) fails :cannot_drive_section(_)
+}

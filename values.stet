@@ -49,7 +49,7 @@ pub fn Kind.normalize(self, value: Value) -> Value? {
   if self is :many_of(_) and @accepts(sorted) { sorted } else { none }
 }
 
-fn are_distinct(items: [Text]) -> Bool { Set.of(items).size == items.size }
+pub fn are_distinct(items: [Text]) -> Bool { Set.of(items).size == items.size }
 
 // One asking of a question. `rounds` has a name for each repeated section that the question is in,
 // outermost first.

@@ -1,0 +1,94 @@
+import ../retrace { Form, Interview, ask, at }
+import ./helpers { outline, say, submitted }
+
+fn with_two_pets() -> Interview {
+  var interview = Interview(Form([
+    ask("pets", "", :list),
+    :for_each("pets", [
+      ask("kind", "", :text),
+      :when(:equals("kind", :text("dog")), [ask("breed", "", :text)]),
+      ask("food", "", :text, depends_on: ["breed"]),
+    ]),
+    ask("vet", "", :text, depends_on: ["kind"]),
+  ]))
+
+  interview.answer(at("pets"), :items(["Rex", "Tom"]))
+  interview.answer(at("kind", ["Rex"]), :text("dog"))
+  interview.answer(at("breed", ["Rex"]), :text("pug"))
+  interview.answer(at("food", ["Rex"]), :text("beef"))
+  interview.answer(at("kind", ["Tom"]), :text("cat"))
+  interview.answer(at("food", ["Tom"]), :text("cod"))
+  say(edit interview, [("vet", "Jo")])
+  interview
+}
+
+test "removing an item leaves the other rounds with their own answers" {
+  var interview = with_two_pets()
+  interview.answer(at("pets"), :items(["Tom"]))
+  expect outline(interview) == "pets=Tom kind[Tom]=cat food[Tom]=cod vet~Jo"
+  interview.answer(at("pets"), :items(["Rex", "Tom"]))
+  expect interview == with_two_pets()
+}
+
+test "reordering the items costs nothing" {
+  var interview = with_two_pets()
+  interview.answer(at("pets"), :items(["Tom", "Rex"]))
+  expect submitted(interview)
+    == "pets=Tom, Rex kind[Tom]=cat food[Tom]=cod kind[Rex]=dog breed[Rex]=pug food[Rex]=beef vet=Jo"
+}
+
+test "a question depends on its own round, and one after the section on every round" {
+  var interview = with_two_pets()
+  interview.answer(at("breed", ["Rex"]), :text("lab"))
+  interview.answer(at("kind", ["Tom"]), :text("seal"))
+  expect outline(interview)
+    == "pets=Rex, Tom kind[Rex]=dog breed[Rex]=lab food[Rex]~beef kind[Tom]=seal food[Tom]=cod vet~Jo"
+}
+
+test "chosen options are gone through once each, in the question's order" {
+  var interview = Interview(Form([
+    ask("days", "", :many_of(["Mon", "Tue", "Fri"])),
+    :for_each("days", [ask("hours", "", :text)]),
+  ]))
+
+  interview.answer(at("days"), :items(["Fri", "Mon"]))
+  expect outline(interview) == "days=Fri, Mon hours[Mon]? hours[Fri]?"
+}
+
+test "counted sections nest, and a lower count only shelves the later rounds" {
+  var interview = Interview(Form([
+    ask("floors", "", :number(0, 9)),
+    :times("floors", [ask("rooms", "", :number(0, 9)), :times("rooms", [ask("use", "", :text)])]),
+  ]))
+
+  interview.answer(at("floors"), :number(2))
+  interview.answer(at("rooms", ["2"]), :number(2))
+  interview.answer(at("use", ["2", "2"]), :text("bed"))
+  interview.answer(at("floors"), :number(0))
+  expect submitted(interview) == "floors=0"
+  interview.answer(at("floors"), :number(2))
+  expect outline(interview) == "floors=2 rooms[1]? rooms[2]=2 use[2][1]? use[2][2]=bed"
+}
+
+test "a section goes round while its question is answered with yes" {
+  var interview = Interview(Form([
+    :while_yes("more", [ask("job", "", :text), ask("more", "", :yes_no)]),
+    ask("best", "", :text, depends_on: ["job"]),
+  ]))
+
+  interview.answer(at("job", ["1"]), :text("cook"))
+  expect outline(interview) == "job[1]=cook more[1]? best…"
+  interview.answer(at("more", ["1"]), :yes_no(true))
+  interview.answer(at("job", ["2"]), :text("vet"))
+  interview.answer(at("more", ["2"]), :yes_no(false))
+  say(edit interview, [("best", "vet")])
+  expect submitted(interview) == "job[1]=cook more[1]=yes job[2]=vet more[2]=no best=vet"
+
+  interview.answer(at("more", ["1"]), :yes_no(false))
+  expect outline(interview) == "job[1]=cook more[1]=no best~vet"
+}
+
+// Were it allowed, a section would have two rounds with one name.
+test "an option can't be listed twice" {
+  expect Form([ask("days", "", :many_of(["Mon", "Mon"]))]) fails :repeated_option("days")
+}
