@@ -8,8 +8,25 @@ import ./values { Fact, Kind, Place, Value }
 // A question that the route reaches. It has no context while one that it depends on is unsettled.
 pub data Slot { question: Frozen<Question>, place: Place, context: Context? }
 
+// A block that the route may yet go through, once an earlier question is settled. `rounds` are
+// those of the sections around it. Of a `while_yes`, the first `known_rounds` rounds aren't in
+// doubt.
+pub type Gap { start: Size, end: Size, rounds: List<Text>, known_rounds: Size }
+
+// The place may be from another version of the form, so nothing is assumed about it.
+pub fn Gap.covers(self, form: Form, place: Place) -> Bool {
+  position = form.find(place.question) else return false
+  if not (@start < position < @end) or place.rounds.first_items(@rounds.size) != @rounds {
+    return false
+  }
+
+  @known_rounds == 0
+    or (place.rounds.get(@rounds.size)?.to_int() is some(round) and round > @known_rounds)
+}
+
 pub type Cursor {
   pub readonly slot: Slot? = none,  // This is none at the end of the route.
+  pub readonly gaps: List<Gap> = [],
   position: Size = 0,
   sections: List<Section> = [],  // The repeated sections around the position, outermost first.
   rounds: List<Text> = [],       // The current round of each.
@@ -84,16 +101,16 @@ fn Cursor.seek_question(edit self, form: Form) {
 fn Cursor.enter(edit self, form: Form, block: Block) {
   plan: Plan = match block.opening {
     :when(condition) => {
-      holds = @holds(form, condition) else return @leave_undecided(form, @position, block.end)
+      holds = @holds(form, condition) else return @leave_gap(form, @position, block.end)
       @position = if holds { @position + 1 } else { block.end }
       return
     }
     :for_each(id, kind) => {
-      answers = @answers_to(form, id) else return @leave_undecided(form, @position, block.end)
+      answers = @answers_to(form, id) else return @leave_gap(form, @position, block.end)
       :named(answers.flat_map(index => item_rounds(kind, @settled[index].fact.value)))
     }
     :times(id) => {
-      answers = @answers_to(form, id) else return @leave_undecided(form, @position, block.end)
+      answers = @answers_to(form, id) else return @leave_gap(form, @position, block.end)
       :named(answers.flat_map(index => counted_rounds(@settled[index].fact.value)))
     }
     :while_yes(id) => :while_yes(id)
@@ -138,12 +155,13 @@ fn Cursor.end_round(edit self, form: Form) {
   match goes_on {
     some(true) => @begin_round(section)
     some(false) => {}
-    none => @leave_undecided(form, section.start, section.end)
+    none => @leave_gap(form, section.start, section.end, section.rounds_begun)
   }
 }
 
 // Skips a block that the route may yet go through. Whatever refers to its questions has to wait.
-fn Cursor.leave_undecided(edit self, form: Form, start: Size, end: Size) {
+fn Cursor.leave_gap(edit self, form: Form, start: Size, end: Size, known_rounds: Size = 0) {
+  @gaps.push(Gap { start, end, rounds: @rounds, known_rounds })
   for position in start..end {
     if form.instruction(position) is :ask(question) {
       @edit_found(question.id, found => found.is_unsettled = true)
@@ -159,7 +177,7 @@ fn Cursor.leave_undecided(edit self, form: Form, start: Size, end: Size) {
 // it shares with the position, and from every round of its other sections. A question that the
 // route skipped has no answers, and is settled.
 fn Cursor.answers_to(self, form: Form, id: Str) -> List<Size>? {
-  position = form.position(id)
+  position = form.find(id) else panic("a form only refers to its own questions")
   depth = @sections.count(section => section.start < position)
   found = @found.get(Place { question: id, rounds: @rounds[..depth] }) else return []
   if found.is_unsettled { none } else { found.answers }

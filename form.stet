@@ -70,9 +70,8 @@ internal fn Form.instruction(self, position: Size) -> read Instruction? {
   @instructions.get(position)
 }
 
-internal fn Form.position(self, id: Str) -> Size {
-  @positions.get(id) else panic("a form only refers to its own questions")
-}
+// Returns the position of a question's instruction.
+internal fn Form.find(self, id: Str) -> Size? { @positions.get(id) }
 
 type Builder {
   instructions: List<Instruction> = [],

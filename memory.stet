@@ -24,6 +24,8 @@ pub type Memory { answers: Map<Place, List<Answer>> = Map() }
 
 pub fn Memory.new() -> Memory { Memory {} }
 
+internal fn Memory.places(self) -> List<Place> { @answers.keys() }
+
 // Returns the answers that were given at a place, in the order that their contexts first came up.
 internal fn Memory.at(self, place: Place) -> [Answer] {
   from self

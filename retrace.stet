@@ -3,6 +3,7 @@
 
 pub module
 
+import ./fates
 import ./form
 import ./memory
 import ./route
@@ -25,6 +26,7 @@ pub type Status = memory.Status
 pub type Memory = memory.Memory
 
 pub type Stop = route.Stop
+pub type Fate = fates.Fate
 
 // A step that asks a question. `depends_on` has the ids of the earlier questions that give it its
 // meaning.
@@ -78,6 +80,20 @@ pub fn Interview.stop(self, place: Place) -> read Stop? {
 
 // Returns the answer at a place, if it counts.
 pub fn Interview.value(self, place: Place) -> Value? { (try @stop(place)).status.value() }
+
+// Whether the route is known to its end. If it isn't, `stops` leaves out what's still undecided.
+pub fn Interview.is_route_known(self) -> Bool { @route.gaps.is_empty() }
+
+// Returns the fate of each place on the route, in order, and then of each other one that has ever
+// been answered.
+pub fn Interview.fates(self) -> Map<Place, Fate> { fates.of(@form, @memory, @route) }
+
+// Returns all the answers that are stored for a place, each with the context that it was given in.
+pub fn Interview.stored(self, place: Place) -> [Answer] {
+  from self
+
+  @memory.at(place)
+}
 
 // Returns the first question that has to be answered or confirmed, or none if all is done.
 pub fn Interview.next(self) -> read Stop? {

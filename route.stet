@@ -1,6 +1,6 @@
 // Retraces the route through a form from the stored answers.
 
-import ./cursor { Cursor }
+import ./cursor { Cursor, Gap }
 import ./form { Form, Question }
 import ./memory { Context, Memory, Status }
 import ./values { Place }
@@ -8,7 +8,7 @@ import ./values { Place }
 // A question on the route. `context` is none exactly when its status is `waiting`.
 pub data Stop { question: Frozen<Question>, place: Place, context: Context?, status: Status }
 
-pub data Route { stops: List<Stop> }
+pub data Route { stops: List<Stop>, gaps: List<Gap> }
 
 pub fn retrace(form: Form, memory: Memory) -> Route {
   var stops = List<Stop>(), cursor = Cursor.start(form)
@@ -18,7 +18,7 @@ pub fn retrace(form: Form, memory: Memory) -> Route {
     cursor = cursor.after(form, status.value())
   }
 
-  Route { stops }
+  Route { stops, gaps: cursor.gaps }
 }
 
 pub fn Route.stop(self, place: Place) -> read Stop? {
