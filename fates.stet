@@ -1,4 +1,5 @@
-// Says what has become of each answer, including those that are off the route.
+// Says what has become of each answer, including those that are off the route, and what a change
+// does to them.
 
 import ./form { Form }
 import ./memory { Memory }
@@ -32,4 +33,51 @@ fn fate_on_route(memory: Memory, stop: Stop) -> Fate {
       if has_answer { :on_hold } else { :unanswered }
     }
   }
+}
+
+// What a change would do to the other questions. Places whose fate stays the same aren't listed.
+pub data Preview {
+  to_answer: List<Place> = [],
+  to_confirm: List<Place> = [],
+  on_hold: List<Place> = [],  // This leaves out answers that are already dormant.
+  dormant: List<Place> = [],
+  restored: List<Place> = [],  // A stored answer would stand again, perhaps in place of another.
+  next: Place?,                // This is none if the interview could be submitted.
+  is_route_known: Bool,        // If it isn't, more questions may follow than are listed here.
+}
+
+// One state of an interview.
+pub data Snapshot { memory: read Memory, route: read Route }
+
+pub fn compare(form: Form, before: Snapshot, after: Snapshot, changed: Place) -> Preview {
+  old_fates = of(form, before.memory, before.route)
+  swapped = with_new_context(before.route, after.route)
+  var preview = Preview { next: after.route.next()?.place, is_route_known: after.route.is_known() }
+  for place, fate in of(form, after.memory, after.route) {
+    old_fate = old_fates.get(place)
+    is_news = old_fate != fate or (fate == :stands and swapped.has(place))
+    if place == changed or not is_news { continue }
+    match fate {
+      :stands => preview.restored.push(place)
+      :needs_confirming => preview.to_confirm.push(place)
+      :unanswered => preview.to_answer.push(place)
+      :on_hold => if old_fate != :dormant { preview.on_hold.push(place) }
+      :dormant => preview.dormant.push(place)
+    }
+  }
+
+  preview
+}
+
+// Returns the places that are on both routes, but in different contexts.
+fn with_new_context(before: Route, after: Route) -> Set<Place> {
+  positions = Map.of_pairs(List.filled_by(before.stops.size, at => (before.stops[at].place, at)))
+  var places = Set<Place>()
+  for stop in after.stops {
+    if positions.get(stop.place) is some(at) and before.stops[at].context != stop.context {
+      places.add(stop.place)
+    }
+  }
+
+  places
 }

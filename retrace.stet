@@ -27,6 +27,7 @@ pub type Memory = memory.Memory
 
 pub type Stop = route.Stop
 pub type Fate = fates.Fate
+pub type Preview = fates.Preview
 
 // A step that asks a question. `depends_on` has the ids of the earlier questions that give it its
 // meaning.
@@ -82,7 +83,7 @@ pub fn Interview.stop(self, place: Place) -> read Stop? {
 pub fn Interview.value(self, place: Place) -> Value? { (try @stop(place)).status.value() }
 
 // Whether the route is known to its end. If it isn't, `stops` leaves out what's still undecided.
-pub fn Interview.is_route_known(self) -> Bool { @route.gaps.is_empty() }
+pub fn Interview.is_route_known(self) -> Bool { @route.is_known() }
 
 // Returns the fate of each place on the route, in order, and then of each other one that has ever
 // been answered.
@@ -96,9 +97,7 @@ pub fn Interview.stored(self, place: Place) -> [Answer] {
 }
 
 // Returns the first question that has to be answered or confirmed, or none if all is done.
-pub fn Interview.next(self) -> read Stop? {
-  @route.stops.first_where(stop => stop.status is not :stands(_))
-}
+pub fn Interview.next(self) -> read Stop? { @route.next() }
 
 // Answers any question on the route that isn't waiting, or changes its answer.
 pub fn Interview.answer(edit self, place: Place, value: Value) fails Refusal {
@@ -107,6 +106,15 @@ pub fn Interview.answer(edit self, place: Place, value: Value) fails Refusal {
   stored = stop.question.kind.normalize(value) else fail :does_not_fit(place)
   @memory.store(place, context, stored)
   @route = route.retrace(@form, @memory)
+}
+
+// Says what `answer` would do, without doing it. To preview a confirmation, pass the offered value.
+pub fn Interview.preview(self, place: Place, value: Value) -> Preview fails Refusal {
+  var changed = copy self
+  changed.answer(place, value)
+  before = fates.Snapshot { memory: @memory, route: @route }
+  after = fates.Snapshot { memory: changed.memory, route: changed.route }
+  fates.compare(@form, before, after, place)
 }
 
 // Accepts the answer that's offered at a place. It stays stored under its old context too.

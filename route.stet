@@ -21,8 +21,13 @@ pub fn retrace(form: Form, memory: Memory) -> Route {
   Route { stops, gaps: cursor.gaps }
 }
 
+// The first stop that doesn't stand is never waiting, since all that it could wait for stands.
+pub fn Route.next(self) -> read Stop? { @stops.first_where(stop => stop.status is not :stands(_)) }
+
 pub fn Route.stop(self, place: Place) -> read Stop? {
   from self
 
   @stops.first_where(stop => stop.place == place)
 }
+
+pub fn Route.is_known(self) -> Bool { @gaps.is_empty() }
