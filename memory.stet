@@ -1,5 +1,6 @@
 // Keeps each answer with the context that it was given in, and decides what it's worth in another.
 
+import json { Json }
 import ./values { Fact, Kind, Place, Value }
 
 // The earlier answers that a question's meaning depends on, sorted by place.
@@ -20,9 +21,11 @@ pub fn Status.value(self) -> Value? {
 
 // A place has one answer for each context that it has been answered in. Nothing here records the
 // route or the time of a change, which is why changing an answer back leaves no trace.
-pub type Memory { answers: Map<Place, List<Answer>> = Map() }
+pub type Memory { answers: Map<Place, List<Answer>> }
 
-pub fn Memory.new() -> Memory { Memory {} }
+pub Memory is Json { is_saved = true }
+
+pub fn Memory.new() -> Memory { Memory { answers: Map() } }
 
 internal fn Memory.places(self) -> List<Place> { @answers.keys() }
 

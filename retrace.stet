@@ -63,11 +63,14 @@ Incomplete is Shown {
 }
 
 // One person's progress through a form. The route is always worked out afresh from the memory.
-pub type Interview { form: Form, memory: Memory, route: route.Route }
+pub type Interview { form: Form, pub readonly memory: Memory, route: route.Route }
 
-pub fn Interview.new(take form: Form) -> Interview {
-  empty = Memory.new()
-  Interview { route: route.retrace(form, empty), form, memory: empty }
+pub fn Interview.new(take form: Form) -> Interview { Interview.resume(form, Memory.new()) }
+
+// Carries on from another interview's `memory`, which can be saved as JSON. The form may have been
+// revised since, and each answer is judged by what it says now.
+pub fn Interview.resume(take form: Form, take saved: Memory) -> Interview {
+  Interview { route: route.retrace(form, saved), form, memory: saved }
 }
 
 // Returns the questions that are known to be on the route, in order.

@@ -1,6 +1,10 @@
 // What an answer can be, and where in a form it belongs.
 
+import json { Json }
+
 pub type Value = yes_no(Bool) | number(Int) | text(Text) | items(List<Text>)
+
+pub Value is Json
 
 Value is Shown {
   fn text(self) -> Text {
@@ -56,6 +60,7 @@ pub fn are_distinct(items: [Text]) -> Bool { Set.of(items).size == items.size }
 pub data Place { question: Text, rounds: List<Text> = [] }
 
 pub Place is Ordered
+pub Place is Json
 
 Place is Shown {
   fn text(self) -> Text { @question + @rounds.map(round => "[{round}]").join("") }
@@ -63,6 +68,8 @@ Place is Shown {
 
 // A place, and the value that it has.
 pub data Fact { place: Place, value: Value }
+
+pub Fact is Json
 
 Fact is Shown {
   fn text(self) -> Text { "{@place} = {@value}" }

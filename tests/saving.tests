@@ -1,0 +1,56 @@
+import json
+import ../retrace { Form, Interview, Memory, ask, at }
+import ./helpers { outline, say }
+
+fn first_version() -> Form {
+  Form([
+    ask("country", "", :text),
+    ask("plan", "", :one_of(["solo", "team"])),
+    :when(:equals("plan", :text("team")), [ask("seats", "", :text)]),
+    ask("price", "", :text, depends_on: ["country"]),
+  ])
+}
+
+fn under_way() -> Interview {
+  var interview = Interview(first_version())
+  say(edit interview, [("country", "FR"), ("plan", "team"), ("seats", "5"), ("price", "9")])
+  say(edit interview, [("plan", "solo")])
+  interview
+}
+
+test "a saved interview resumes exactly, dormant answers and all" {
+  var resumed = Interview.resume(first_version(), json.decode(json.encode(under_way().memory)))
+  expect resumed == under_way()
+  say(edit resumed, [("plan", "team")])
+  expect outline(resumed) == "country=FR plan=team seats=5 price=9"
+}
+
+test "what was saved in the first release can still be read" {
+  saved = """
+    \{"answers":[
+      [\{"question":"country","rounds":[]},[\{"value":\{"text":"DE"},"context":[]}]],
+      [\{"question":"price","rounds":[]},[\{"value":\{"text":"9"},"context":[
+        \{"place":\{"question":"country","rounds":[]},"value":\{"text":"FR"}}]}]]]}
+    """
+
+  expect outline(Interview.resume(first_version(), json.decode(saved)))
+    == "country=DE plan? price~9"
+}
+
+test "other JSON isn't mistaken for an empty memory" {
+  expect json.decode<Memory>(each(`{}`, `[]`, "")) fails json.Error { .. }
+}
+
+test "under a revised form, only the answers that still mean the same stand" {
+  revised = Form([
+    ask("country", "", :text),
+    ask("city", "", :text),
+    ask("plan", "", :one_of(["basic", "team"])),
+    ask("price", "", :text, depends_on: ["country", "city"]),
+  ])
+
+  var interview = Interview.resume(revised, under_way().memory)
+  say(edit interview, [("city", "Nice")])
+  expect outline(interview) == "country=FR city=Nice plan? price~9"
+  expect interview.fates().get(at("seats")) == :dormant
+}
