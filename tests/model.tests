@@ -1,0 +1,250 @@
+// Compares interviews on random forms with a slow model. The model logs every answer, and walks the
+// steps as they were written, searching plain lists. It calls nothing of the package's.
+
+import random
+import ../retrace { Condition, Fact, Fate, Form, Interview, Place, Preview, Question, Step, Value }
+import ./random_forms { random_steps, random_value }
+
+data Entry { place: Place, context: Set<Fact>, value: Value }
+
+// `section` is the path to the section's step in the form.
+data Round { section: Text, name: Text }
+
+data Visit { place: Place, path: List<Round>, context: Set<Fact>?, value: Value?, is_choice: Bool }
+
+// A question that may yet be asked somewhere within `path`, but not in the rounds listed.
+data Doubt { id: Text, path: List<Round>, except_rounds: List<Text> }
+
+type Model { log: List<Entry> = [], visits: List<Visit> = [], doubts: List<Doubt> = [] }
+
+fn replayed(steps: [Step], log: [Entry]) -> Model {
+  var model = Model { log }
+  model.walk(steps, "", [])
+  model
+}
+
+fn Model.walk(edit self, steps: [Step], address: Str, path: List<Round>) {
+  for index, step in steps {
+    here = "{address}/{index}"
+    match step {
+      :ask(question) => @visit(question, path)
+      :when(condition, body) => @branch(condition, body, [], here, path)
+      :either(condition, body, otherwise) => @branch(condition, body, otherwise, here, path)
+      :for_each(id, body) | :times(id, body) => match @round_names(id, path) {
+        some(names) => for name in names {
+          @walk(body, here, path + [Round { section: here, name }])
+        }
+        none => @doubt(body, path)
+      }
+      :while_yes(id, body) => @go_round(id, body, here, path)
+    }
+  }
+}
+
+fn Model.branch(
+  edit self,
+  condition: Condition,
+  body: [Step],
+  otherwise: [Step],
+  here: Str,
+  path: List<Round>,
+) {
+  match @holds(condition, path) {
+    some(true) => @walk(body, "{here}y", path)
+    some(false) => @walk(otherwise, "{here}n", path)
+    none => @doubt(body + otherwise, path)
+  }
+}
+
+fn Model.round_names(self, id: Str, path: [Round]) -> List<Text>? {
+  [visit] = try @settled([id], path) else return []
+  match visit.value {
+    some(:number(count)) => List.filled_by(count, index => "{index + 1}")
+    // The random forms list a many_of's options backward.
+    some(:items(items)) => if visit.is_choice { items.sorted().reversed() } else { items }
+    else => panic("only a number or items can drive a section")
+  }
+}
+
+fn Model.go_round(edit self, id: Str, body: [Step], section: Str, path: List<Round>) {
+  var done = List<Text>()
+  loop {
+    name = "{done.size + 1}"
+    inside = path + [Round { section, name }]
+    @walk(body, section, inside)
+    done.push(name)
+    more = @holds(:equals(id, :yes_no(true)), inside) else return @doubt(body, path, done)
+    if not more { return }
+  }
+}
+
+fn Model.doubt(edit self, steps: [Step], path: [Round], except_rounds: List<Text> = []) {
+  for step in steps {
+    match step {
+      :ask(question) => @doubts.push(Doubt { id: question.id, path, except_rounds })
+      :either(_, body, otherwise) => @doubt(body + otherwise, path, except_rounds)
+      :when(_, body) | :for_each(_, body) | :times(_, body) | :while_yes(_, body) => {
+        @doubt(body, path, except_rounds)
+      }
+    }
+  }
+}
+
+fn Model.visit(edit self, question: Question, path: [Round]) {
+  place = Place { question: question.id, rounds: path.map(round => round.name) }
+  context = @settled(question.depends_on, path).map(visits => {
+    Set.of(
+      visits.flat_map(visit => (visit.context else panic("it stands")).keys() + [fact_of(visit)])
+    )
+  })
+
+  value = @log.last_where(entry => entry.place == place and entry.context == context)?.value
+  @visits.push(Visit { place, path, context, value, is_choice: question.kind is :many_of(_) })
+}
+
+fn fact_of(visit: Visit) -> Fact {
+  Fact { place: visit.place, value: visit.value else panic("it stands") }
+}
+
+// Returns the visits to these questions that aren't in another round of a section on the path.
+fn Model.settled(self, ids: List<Text>, path: [Round]) -> List<Visit>? {
+  if @doubts.any(doubt => ids.has(doubt.id) and agree(doubt.path, path)) { return none }
+  visits = @visits.filter(visit => ids.has(visit.place.question) and agree(visit.path, path))
+  if visits.any(visit => visit.value is none) { none } else { visits }
+}
+
+fn agree(one: [Round], other: [Round]) -> Bool {
+  one.all(a => other.all(b => a.section != b.section or a.name == b.name))
+}
+
+fn Model.holds(self, condition: Condition, path: [Round]) -> Bool? {
+  match condition {
+    :equals(id, value) => (try @facts([id], path)).any(fact => fact.value == value)
+    :includes(id, item) => (try @facts([id], path)).any(f => f.value is :items(xs) and xs.has(item))
+    :at_least(id, least) => (try @facts([id], path)).any(f => f.value is :number(n) and n >= least)
+    :custom(ids, passes) => passes(try @facts(ids, path))
+    :all_of(parts) => @holds(:none_of(parts.map(part => Condition.none_of([part]))), path)
+    :none_of(parts) => not try @holds(:any_of(parts), path)
+    :any_of(parts) => {
+      outcomes = parts.map(part => @holds(part, path))
+      if outcomes.has(true) { true } else if outcomes.has(none) { none } else { false }
+    }
+  }
+}
+
+fn Model.facts(self, ids: List<Text>, path: [Round]) -> List<Fact>? {
+  (try @settled(ids, path)).map(fact_of)
+}
+
+fn Model.visit_at(self, place: Place) -> Visit? { @visits.first_where(v => v.place == place) }
+
+fn Model.next(self) -> Place? { @visits.first_where(visit => visit.value is none)?.place }
+
+fn Model.fate(self, place: Place) -> Fate {
+  visit = @visit_at(place) else {
+    return if @doubts.any(doubt => may_reach(doubt, place)) { :on_hold } else { :dormant }
+  }
+
+  if visit.value is not none { return :stands }
+  if not @log.any(entry => entry.place == place) { return :unanswered }
+  if visit.context is none { :on_hold } else { :needs_confirming }
+}
+
+fn may_reach(doubt: Doubt, place: Place) -> Bool {
+  doubt.id == place.question
+    and doubt.path.map(round => round.name) == place.rounds[..doubt.path.size]
+    and not doubt.except_rounds.any(name => place.rounds[doubt.path.size] == name)
+}
+
+fn Model.fates(self) -> Map<Place, Fate> {
+  places = @visits.map(visit => visit.place) + @log.map(entry => entry.place)
+  Map.of(places, place => (place, @fate(place)))
+}
+
+fn expected_preview(before: Model, after: Model, changed: Place) -> Preview {
+  var preview = Preview { next: after.next(), is_route_known: after.doubts.is_empty() }
+  old_fates = before.fates()
+  for place, fate in after.fates() {
+    was = old_fates.get(place)
+    is_same_context = before.visit_at(place)?.context == after.visit_at(place)?.context
+    match fate {
+      _ if place == changed => {}
+      :stands => if was != :stands or not is_same_context { preview.restored.push(place) }
+      _ if was == fate => {}
+      :unanswered => preview.to_answer.push(place)
+      :needs_confirming => preview.to_confirm.push(place)
+      :dormant => preview.dormant.push(place)
+      :on_hold => if was != :dormant { preview.on_hold.push(place) }
+    }
+  }
+
+  preview
+}
+
+fn expect_agreement(interview: Interview, model: Model) {
+  expect interview.stops().map(stop => stop.place) == model.visits.map(visit => visit.place)
+  expect interview.fates() == model.fates()
+  expect interview.next()?.place == model.next()
+  for index, stop in interview.stops() {
+    expect stop.context.map(context => Set.of(context)) == model.visits[index].context
+    expect stop.status.value() == model.visits[index].value
+    if stop.status is :needs_confirming(offer) {
+      offered_in = Set.of(offer.context)
+      given =
+        model.log.last_where(entry => entry.place == stop.place and entry.context == offered_in)
+      expect given?.value == offer.value
+    }
+  }
+
+  if model.next() is none {
+    expect model.doubts.is_empty() and interview.submit() == model.visits.map(fact_of)
+  } else {
+    expect interview.submit() fails _
+  }
+}
+
+test "an interview agrees with the model, whatever is answered, changed or confirmed" (seed: u32) {
+  set_time_limit(120s)
+  steps = random_steps(seed)
+  var rng = random.new(Int(seed) + 1), interview = Interview(Form(steps))
+  var model = replayed(steps, [])
+  for _ in 0..40 {
+    // The next question is never waiting, and any other that isn't can be answered too.
+    open = interview.stops().filter(stop => stop.status != :waiting)
+    stop = copy if interview.next() is some(next) and rng.below(3) > 0 {
+      next
+    } else {
+      open[rng.below(open.size)]
+    }
+
+    var value = random_value(edit rng, stop.question.kind)
+    is_confirming = stop.status is :needs_confirming(_) and rng.below(2) == 0
+    if is_confirming and stop.status is :needs_confirming(offer) { value = offer.value }
+    preview = interview.preview(stop.place, value)
+    if is_confirming { interview.confirm(stop.place) } else { interview.answer(stop.place, value) }
+
+    if stop.question.kind is :many_of(_) and edit value is :items(items) { items.sort() }
+    context = model.visit_at(stop.place)?.context else panic("the question can be asked")
+    after = replayed(steps, model.log + [Entry { place: stop.place, context, value }])
+    expect preview == expected_preview(model, after, stop.place)
+    expect_agreement(interview, after)
+    model = after
+  }
+}
+
+test "any answer can be changed and changed back, at any point" (seed: u32) {
+  set_time_limit(120s)
+  var rng = random.new(Int(seed) + 1), interview = Interview(Form(random_steps(seed)))
+  for _ in 0..40 {
+    open = interview.stops().filter(stop => stop.status != :waiting)
+    stop = open[rng.below(open.size)]
+    if stop.status is :stands(original) {
+      before = interview
+      interview.answer(stop.place, random_value(edit rng, stop.question.kind))
+      interview.answer(stop.place, original)
+      expect interview == before
+    }
+
+    interview.answer(stop.place, random_value(edit rng, stop.question.kind))
+  }
+}
