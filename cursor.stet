@@ -74,7 +74,8 @@ fn Cursor.record(edit self, form: Form, slot: Slot, value: Value?) {
 
 fn Cursor.edit_found(edit self, id: Str, change: fn(edit Found)) {
   for depth in 0..=@rounds.size {
-    change(edit @found.get_or_insert(Place { question: id, rounds: @rounds[..depth] }, Found {}))
+    key = Place { question: id, rounds: copy @rounds[..depth] }
+    change(edit @found.get_or_insert(key, Found {}))
   }
 }
 

@@ -25,7 +25,11 @@ pub type Memory { answers: Map<Place, List<Answer>> }
 
 pub Memory is Json { is_saved = true }
 
-pub fn Memory.new() -> Memory { Memory { answers: Map() } }
+pub fn Memory.new() -> Memory {
+  claim every place: Place { result.at(place).is_empty() }
+
+  Memory { answers: Map() }
+}
 
 internal fn Memory.places(self) -> List<Place> { @answers.keys() }
 
@@ -38,11 +42,22 @@ internal fn Memory.at(self, place: Place) -> [Answer] {
 
 // Returns the value that was last given at a place in exactly this context.
 internal fn Memory.recall(self, place: Place, context: Context) -> Value? {
+  claim (result is not none) == @at(place).any(answer => answer.context == context)
+  claim if result is some(value) {
+    @at(place).any(answer => answer.context == context and answer.value == value)
+  }
+
   answers = @at(place)
   answers[try position_of(answers, context)].value
 }
 
 internal fn Memory.store(edit self, place: Place, context: Context, value: Value) {
+  claim @recall(place, context) == value
+  claim every other: Place { other == place or @at(other) == (old self).at(other) }
+  claim every other: Context {
+    other == context or @recall(place, other) == (old self).recall(place, other)
+  }
+
   edit answers = @answers.get_or_insert(place, [])
   if position_of(answers, context) is some(position) {
     answers[position].value = value
@@ -54,10 +69,32 @@ internal fn Memory.store(edit self, place: Place, context: Context, value: Value
 // An answer that doesn't fit the question's kind is ignored, since it may have been stored under
 // an earlier version of the form.
 internal fn Memory.status(self, place: Place, kind: Kind, context: Context?) -> Status {
+  claim @justifies(result, place, kind, context)
+
   known = context else return :waiting
   if @recall(place, known) is some(value) and kind.accepts(value) { return :stands(value) }
   if nearest(@at(place), kind, known) is some(answer) { return :needs_confirming(answer) }
   :unanswered
+}
+
+// Whether a question in this context rightly has this status.
+internal spec fn Memory.justifies(
+  self,
+  status: Status,
+  place: Place,
+  kind: Kind,
+  context: Context?,
+) -> Bool {
+  known = context else return status is :waiting
+  if @recall(place, known) is some(value) and kind.accepts(value) {
+    return status is :stands(standing) and standing == value
+  }
+
+  match status {
+    :needs_confirming(offer) => @at(place).has(offer) and kind.accepts(offer.value)
+    :unanswered => not @at(place).any(answer => kind.accepts(answer.value))
+    :stands(_) | :waiting => false
+  }
 }
 
 fn position_of(answers: [Answer], context: Context) -> Size? {
@@ -66,9 +103,16 @@ fn position_of(answers: [Answer], context: Context) -> Size? {
 
 // Returns the answer whose context has most in common with this one. The later one wins a tie.
 fn nearest(answers: [Answer], kind: Kind, context: Context) -> Answer? {
+  claim (result is not none) == answers.any(answer => kind.accepts(answer.value))
+  claim if result is some(answer) { answers.has(answer) and kind.accepts(answer.value) }
+
   facts = Set.of(context)
   var best: Answer? = none, most_shared = 0
-  for answer in answers {
+  for at, answer in answers {
+    invariant if best is none {
+      most_shared == 0 and every passed in answers[..at] { not kind.accepts(passed.value) }
+    }
+
     shared_count = answer.context.count(fact => facts.has(fact))
     if kind.accepts(answer.value) and shared_count >= most_shared {
       best = answer

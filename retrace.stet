@@ -64,6 +64,8 @@ Incomplete is Shown {
 
 // One person's progress through a form. The route is always worked out afresh from the memory.
 pub type Interview { form: Form, pub readonly memory: Memory, route: route.Route }
+  claim @route == route.retrace(@form, @memory)
+  claim @route.is_justified_by(@memory)
 
 pub fn Interview.new(take form: Form) -> Interview { Interview.resume(form, Memory.new()) }
 
@@ -104,6 +106,23 @@ pub fn Interview.next(self) -> read Stop? { @route.next() }
 
 // Answers any question on the route that isn't waiting, or changes its answer.
 pub fn Interview.answer(edit self, place: Place, value: Value) fails Refusal {
+  claim succeeds
+    == ((old self).stop(place) is some(stop)
+      and stop.context is not none
+      and stop.question.kind.normalize(value) is not none)
+
+  claim if fails { identical(self, old self) }
+  claim identical(@form, old @form)
+
+  // The value is stored under the question's context, and no other stored answer is touched.
+  claim if succeeds and (old self).stop(place) is some(stop) and stop.context is some(context) {
+    @memory.recall(place, context) == stop.question.kind.normalize(value) and every other: Context {
+      other == context or @memory.recall(place, other) == (old @memory).recall(place, other)
+    }
+  }
+
+  claim every other: Place { other == place or @stored(other) == (old self).stored(other) }
+
   stop = @route.stop(place) else fail :off_route(place)
   context = stop.context else fail :waiting(place)
   stored = stop.question.kind.normalize(value) else fail :does_not_fit(place)
@@ -122,6 +141,9 @@ pub fn Interview.preview(self, place: Place, value: Value) -> Preview fails Refu
 
 // Accepts the answer that's offered at a place. It stays stored under its old context too.
 pub fn Interview.confirm(edit self, place: Place) fails Refusal {
+  claim succeeds == ((old self).stop(place) is some(stop) and stop.status is :needs_confirming(_))
+  claim if fails { identical(self, old self) }
+
   stop = @route.stop(place) else fail :off_route(place)
   match stop.status {
     :needs_confirming(offer) => @answer(place, offer.value)
@@ -132,6 +154,23 @@ pub fn Interview.confirm(edit self, place: Place) fails Refusal {
 
 // Returns the answers on the route, in order, once all of them stand.
 pub fn Interview.submit(self) -> List<Fact> fails Incomplete {
+  claim succeeds == (@next() is none)
+  claim if succeeds { result.size == @stops().size }
+  claim if succeeds {
+    every index, fact in result {
+      fact.place == @stops()[index].place and @stops()[index].status == :stands(fact.value)
+    }
+  }
+
+  // Each answer was given in the very context that its question has now.
+  claim if succeeds {
+    every index, fact in result {
+      @stops()[index].context is some(context)
+        and @stored(fact.place)
+          .any(answer => answer.context == context and answer.value == fact.value)
+    }
+  }
+
   var facts = List<Fact>()
   for stop in @route.stops {
     :stands(value) = stop.status else fail Incomplete { next: stop.place }

@@ -11,8 +11,14 @@ pub data Stop { question: Frozen<Question>, place: Place, context: Context?, sta
 pub data Route { stops: List<Stop>, gaps: List<Gap> }
 
 pub fn retrace(form: Form, memory: Memory) -> Route {
+  claim result.is_justified_by(memory)
+
   var stops = List<Stop>(), cursor = Cursor.start(form)
   while cursor.slot is some(slot) {
+    invariant every stop in stops {
+      memory.justifies(stop.status, stop.place, stop.question.kind, stop.context)
+    }
+
     status = memory.status(slot.place, slot.question.kind, slot.context)
     stops.push(Stop { question: slot.question, place: slot.place, context: slot.context, status })
     cursor = cursor.after(form, status.value())
@@ -31,3 +37,9 @@ pub fn Route.stop(self, place: Place) -> read Stop? {
 }
 
 pub fn Route.is_known(self) -> Bool { @gaps.is_empty() }
+
+pub spec fn Route.is_justified_by(self, memory: Memory) -> Bool {
+  every stop in @stops {
+    memory.justifies(stop.status, stop.place, stop.question.kind, stop.context)
+  }
+}
