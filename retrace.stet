@@ -65,7 +65,7 @@ Incomplete is Shown {
 // One person's progress through a form. The route is always worked out afresh from the memory.
 pub type Interview { form: Form, pub readonly memory: Memory, route: route.Route }
   claim @route == route.retrace(@form, @memory)
-  claim @route.is_justified_by(@memory)
+  claim @route.is_justified_by(@memory) and @route.follows(@form)
 
 pub fn Interview.new(take form: Form) -> Interview { Interview.resume(form, Memory.new()) }
 
@@ -114,6 +114,14 @@ pub fn Interview.answer(edit self, place: Place, value: Value) fails Refusal {
   claim if fails { identical(self, old self) }
   claim identical(@form, old @form)
 
+  // The new answer stands at once, and the question's own context is as it was.
+  claim if succeeds and (old self).stop(place) is some(before) {
+    @stop(place) is some(after)
+      and after.question == before.question
+      and after.context == before.context
+      and after.status.value() == before.question.kind.normalize(value)
+  }
+
   // The value is stored under the question's context, and no other stored answer is touched.
   claim if succeeds and (old self).stop(place) is some(stop) and stop.context is some(context) {
     @memory.recall(place, context) == stop.question.kind.normalize(value) and every other: Context {
@@ -128,6 +136,7 @@ pub fn Interview.answer(edit self, place: Place, value: Value) fails Refusal {
   stored = stop.question.kind.normalize(value) else fail :does_not_fit(place)
   @memory.store(place, context, stored)
   @route = route.retrace(@form, @memory)
+  proof route.keeps_its_context(@form, place, old @route, old @memory, @route, @memory)
 }
 
 // Says what `answer` would do, without doing it. To preview a confirmation, pass the offered value.
@@ -142,6 +151,10 @@ pub fn Interview.preview(self, place: Place, value: Value) -> Preview fails Refu
 // Accepts the answer that's offered at a place. It stays stored under its old context too.
 pub fn Interview.confirm(edit self, place: Place) fails Refusal {
   claim succeeds == ((old self).stop(place) is some(stop) and stop.status is :needs_confirming(_))
+  claim if (old self).stop(place)?.status is :needs_confirming(offer) {
+    @value(place) == offer.value
+  }
+
   claim if fails { identical(self, old self) }
 
   stop = @route.stop(place) else fail :off_route(place)

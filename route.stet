@@ -1,9 +1,11 @@
 // Retraces the route through a form from the stored answers.
 
+part route_lemmas
+
 import ./cursor { Cursor, Gap }
 import ./form { Form, Question }
 import ./memory { Context, Memory, Status }
-import ./values { Place }
+import ./values { Place, Value }
 
 // A question on the route. `context` is none exactly when its status is `waiting`.
 pub data Stop { question: Frozen<Question>, place: Place, context: Context?, status: Status }
@@ -12,6 +14,7 @@ pub data Route { stops: List<Stop>, gaps: List<Gap> }
 
 pub fn retrace(form: Form, memory: Memory) -> Route {
   claim result.is_justified_by(memory)
+  claim result.follows(form)
 
   var stops = List<Stop>(), cursor = Cursor.start(form)
   while cursor.slot is some(slot) {
@@ -19,9 +22,15 @@ pub fn retrace(form: Form, memory: Memory) -> Route {
       memory.justifies(stop.status, stop.place, stop.question.kind, stop.context)
     }
 
+    invariant identical(replayed(form, stops), some(cursor))
+    invariant every at in 0..stops.size { is_reached(form, stops[..at], stops[at]) }
+
+    spec before = stops
     status = memory.status(slot.place, slot.question.kind, slot.context)
     stops.push(Stop { question: slot.question, place: slot.place, context: slot.context, status })
     cursor = cursor.after(form, status.value())
+    prove identical(stops[..before.size], before)
+    prove every at in 0..before.size { identical(stops[..at], before[..at]) }
   }
 
   Route { stops, gaps: cursor.gaps }
@@ -38,8 +47,35 @@ pub fn Route.stop(self, place: Place) -> read Stop? {
 
 pub fn Route.is_known(self) -> Bool { @gaps.is_empty() }
 
+// The rest is only for claims.
+
+// Whether each stop has the status that the stored answers give it.
 pub spec fn Route.is_justified_by(self, memory: Memory) -> Bool {
   every stop in @stops {
     memory.justifies(stop.status, stop.place, stop.question.kind, stop.context)
   }
 }
+
+// Whether these are the questions that a cursor reaches, given the values that stand at them.
+pub spec fn Route.follows(self, form: Form) -> Bool {
+  (every at in 0..@stops.size { is_reached(form, @stops[..at], @stops[at]) })
+    and replayed(form, @stops) is some(cursor)
+    and cursor.slot is none
+}
+
+spec fn is_reached(form: Form, earlier: [Stop], stop: Stop) -> Bool {
+  replayed(form, earlier) is some(cursor)
+    and cursor.slot is some(slot)
+    and slot.question == stop.question
+    and slot.place == stop.place
+    and slot.context == stop.context
+}
+
+spec fn replayed(form: Form, stops: [Stop]) -> Cursor? {
+  last = stops.last() else return started(form)
+  advanced(try replayed(form, stops[..stops.size - 1]), form, last.status.value())
+}
+
+// To a proof, these two are none if the call doesn't return.
+fn started(form: Form) -> Cursor? { Cursor.start(form) }
+fn advanced(cursor: Cursor, form: Form, value: Value?) -> Cursor? { cursor.after(form, value) }

@@ -1,0 +1,12 @@
+// Rules about several calls. This file is only here for its proofs, and users can't import it.
+
+import ./retrace { Interview, Place, Value }
+
+// Changing an answer and changing it straight back is always allowed, and leaves no trace.
+pub fn change_and_change_back(edit interview: Interview, place: Place, value: Value) {
+  claim succeeds and identical(interview, old interview)
+
+  original = interview.value(place) else return
+  interview.answer(place, value) catch _ { return }
+  interview.answer(place, original)
+}

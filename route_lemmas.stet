@@ -1,0 +1,68 @@
+// The lemmas about routes, which are never compiled.
+
+part of route
+
+// What's stored at a place has no effect on how the route gets there, or on the context there.
+pub proof fn keeps_its_context(
+  form: Form,
+  place: Place,
+  one: Route,
+  one_memory: Memory,
+  other: Route,
+  other_memory: Memory,
+) {
+  require one.follows(form), one.is_justified_by(one_memory)
+  require other.follows(form), other.is_justified_by(other_memory)
+  require every elsewhere: Place {
+    elsewhere == place or one_memory.at(elsewhere) == other_memory.at(elsewhere)
+  }
+
+  claim if one.stop(place) is some(stop) {
+    other.stop(place) is some(same)
+      and same.question == stop.question
+      and same.context == stop.context
+  }
+
+  if one.stops.find_where(stop => stop.place == place) is some(at) {
+    agree_up_to(form, place, one, one_memory, other, other_memory, at)
+    prove is_reached(form, one.stops[..at], one.stops[at])
+    prove at < other.stops.size
+    prove is_reached(form, other.stops[..at], other.stops[at])
+    prove other.stops.find_where(stop => stop.place == place) == at
+  }
+}
+
+proof fn agree_up_to(
+  form: Form,
+  place: Place,
+  one: Route,
+  one_memory: Memory,
+  other: Route,
+  other_memory: Memory,
+  count: Int,
+) {
+  require one.follows(form), one.is_justified_by(one_memory)
+  require other.follows(form), other.is_justified_by(other_memory)
+  require every elsewhere: Place {
+    elsewhere == place or one_memory.at(elsewhere) == other_memory.at(elsewhere)
+  }
+
+  require 0 <= count <= one.stops.size, every at in 0..count { one.stops[at].place != place }
+  decreases count
+
+  claim count <= other.stops.size
+  claim identical(replayed(form, one.stops[..count]), replayed(form, other.stops[..count]))
+  claim every at in 0..count { other.stops[at].place != place }
+
+  if count > 0 {
+    last = count - 1
+    agree_up_to(form, place, one, one_memory, other, other_memory, last)
+    prove is_reached(form, one.stops[..last], one.stops[last])
+    prove last < other.stops.size
+    prove is_reached(form, other.stops[..last], other.stops[last])
+    prove one.stops[last].place == other.stops[last].place
+    prove one.stops[last].status.value() == other.stops[last].status.value()
+    prove identical(one.stops[..count][..last], one.stops[..last])
+    prove identical(other.stops[..count][..last], other.stops[..last])
+  }
+}
