@@ -23,14 +23,10 @@ pub fn retrace(form: Form, memory: Memory) -> Route {
     }
 
     invariant identical(replayed(form, stops), some(cursor))
-    invariant every at in 0..stops.size { is_reached(form, stops[..at], stops[at]) }
 
-    spec before = stops
     status = memory.status(slot.place, slot.question.kind, slot.context)
     stops.push(Stop { question: slot.question, place: slot.place, context: slot.context, status })
     cursor = cursor.after(form, status.value())
-    prove identical(stops[..before.size], before)
-    prove every at in 0..before.size { identical(stops[..at], before[..at]) }
   }
 
   Route { stops, gaps: cursor.gaps }

@@ -25,10 +25,7 @@ pub proof fn keeps_its_context(
 
   if one.stops.find_where(stop => stop.place == place) is some(at) {
     agree_up_to(form, place, one, one_memory, other, other_memory, at)
-    prove is_reached(form, one.stops[..at], one.stops[at])
-    prove at < other.stops.size
     prove is_reached(form, other.stops[..at], other.stops[at])
-    prove other.stops.find_where(stop => stop.place == place) == at
   }
 }
 
@@ -58,11 +55,6 @@ proof fn agree_up_to(
     last = count - 1
     agree_up_to(form, place, one, one_memory, other, other_memory, last)
     prove is_reached(form, one.stops[..last], one.stops[last])
-    prove last < other.stops.size
     prove is_reached(form, other.stops[..last], other.stops[last])
-    prove one.stops[last].place == other.stops[last].place
-    prove one.stops[last].status.value() == other.stops[last].status.value()
-    prove identical(one.stops[..count][..last], one.stops[..last])
-    prove identical(other.stops[..count][..last], other.stops[..last])
   }
 }
