@@ -54,3 +54,10 @@ test "under a revised form, only the answers that still mean the same stand" {
   expect outline(interview) == "country=FR city=Nice plan? price~9"
   expect interview.fates().get(at("seats")) == :dormant
 }
+
+test "an answer to a question that was removed is dormant, even while the route is undecided" {
+  revised =
+    Form([ask("kind", "", :text), :when(:equals("kind", :text("x")), [ask("seats", "", :text)])])
+  fates = Interview.resume(revised, under_way().memory).fates()
+  expect fates.get(at("seats")) == :on_hold and fates.get(at("price")) == :dormant
+}

@@ -92,3 +92,16 @@ test "a section goes round while its question is answered with yes" {
 test "an option can't be listed twice" {
   expect Form([ask("days", "", :many_of(["Mon", "Mon"]))]) fails :repeated_option("days")
 }
+
+test "a section of thousands of rounds keeps its answers when it shrinks and grows again" {
+  var interview = Interview(Form([
+    ask("seats", "", :number(0, 5000)),
+    :times("seats", [ask("email", "", :text)]),
+  ]))
+
+  interview.answer(at("seats"), :number(5000))
+  interview.answer(at("email", ["5000"]), :text("a@b"))
+  interview.answer(at("seats"), :number(1))
+  preview = interview.preview(at("seats"), :number(5000))
+  expect preview.to_answer.size == 4998 and preview.restored == [at("email", ["5000"])]
+}
