@@ -11,3 +11,16 @@
 4. Changing one answer never erases another, and an answer counts again when its circumstances return.
 5. A preview tells me what the change would really do, and changes nothing.
 6. An answer that's refused changes nothing, and there's always a next question that I can answer until I can submit.
+
+## Other rules
+- Where several earlier answers could be offered, the one whose context has most answers in common with the present one is. In a tie, it's the one whose context was first answered in later.
+- A new answer replaces the old one from the same context. That old value is the only thing that's ever forgotten.
+- The choices of a `many_of` are stored and submitted sorted, so their order is never a change, but its rounds follow the order of the options. The order of a `list` is part of its value.
+- Texts are compared exactly, and may be empty. Renaming an item starts a new round, and the old round's answers go dormant.
+- A question that the route skipped fails `equals`, `includes` and `at_least`, and ends a `while_yes`. It's absent from a context, which differs from having any answer.
+- After a section, one of those tests passes if any round's answer does, but it's undecided until all the rounds' answers stand.
+- `all_of`, `any_of` and `none_of` are decided as soon as one part decides them.
+- A question can't refer to an earlier round of its own section.
+- Confirming an answer that already stands is refused.
+- A preview lists only the places whose fate changes, or where another stored answer would stand, and never the changed place itself. A dormant answer that would go on hold isn't listed.
+- Under a revised form, answers are matched by question id and rounds. One that no longer fits its question is kept, but neither counts nor is offered. Rewording a question changes nothing, so give it a new id if its meaning changes.
