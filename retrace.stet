@@ -168,6 +168,7 @@ pub fn Interview.confirm(edit self, place: Place) fails Refusal {
 // Returns the answers on the route, in order, once all of them stand.
 pub fn Interview.submit(self) -> List<Fact> fails Incomplete {
   claim succeeds == (@next() is none)
+  claim succeeds == @stops().all(stop => stop.status is :stands(_))
   claim if succeeds { result.size == @stops().size }
   claim if succeeds {
     every index, fact in result {

@@ -1,5 +1,5 @@
 import json
-import ../retrace { Form, Interview, Memory, ask, at }
+import ../retrace { Context, Form, Interview, Memory, ask, at }
 import ./helpers { outline, say }
 
 fn first_version() -> Form {
@@ -60,4 +60,12 @@ test "an answer to a question that was removed is dormant, even while the route 
     Form([ask("kind", "", :text), :when(:equals("kind", :text("x")), [ask("seats", "", :text)])])
   fates = Interview.resume(revised, under_way().memory).fates()
   expect fates.get(at("seats")) == :on_hold and fates.get(at("price")) == :dormant
+}
+
+test "a context that was sent with a question shows when the reply is out of date" {
+  var interview = under_way()
+  sent = json.encode(try (try interview.stop(at("price"))).context)
+  expect interview.stop(at("price"))?.context == json.decode<Context>(sent)
+  say(edit interview, [("country", "DE")])
+  expect interview.stop(at("price"))?.context != json.decode<Context>(sent)
 }
