@@ -23,4 +23,4 @@
 - A question can't refer to an earlier round of its own section.
 - Confirming an answer that already stands is refused.
 - A preview lists only the places whose fate changes, or where another stored answer would stand, and never the changed place itself. A dormant answer that would go on hold isn't listed.
-- Under a revised form, answers are matched by question id and rounds. One that no longer fits its question is kept, but neither counts nor is offered. Rewording a question changes nothing, so give it a new id if its meaning changes.
+- Under a revised form, answers are matched by question id and rounds. One that no longer fits its question is kept, but neither counts nor is offered, and a waiting question that has only such answers is unanswered, not on hold. Rewording a question changes nothing, so give it a new id if its meaning changes.

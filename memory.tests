@@ -42,6 +42,22 @@ test "the offer comes from the nearest context, or the later of two that are as 
   expect offer(memory, context_of("GBP", "year")) == :number(2)
 }
 
+test "a context with two answers in common is nearer than a later one with one" {
+  annual = Fact { place: Place { question: "term" }, value: :text("annual") }
+  var memory = Memory.new()
+  memory.store(price, context_of("EUR", "day"), :number(1))
+  memory.store(price, context_of("EUR", "week"), :number(2))
+  expect offer(memory, context_of("EUR", "day") + [annual]) == :number(1)
+}
+
+test "changing an answer doesn't make its context the later one" {
+  var memory = Memory.new()
+  memory.store(price, context_of("EUR", "day"), :number(1))
+  memory.store(price, context_of("USD", "day"), :number(2))
+  memory.store(price, context_of("EUR", "day"), :number(3))
+  expect offer(memory, context_of("GBP", "day")) == :number(2)
+}
+
 test "an answer that no longer fits neither stands nor is offered" {
   var memory = Memory.new()
   memory.store(price, context_of("EUR", "day"), :number(100))

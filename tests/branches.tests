@@ -82,3 +82,24 @@ test decision {
   :all_of([:equals("open", :text("")), :at_least("n", 3)]) => false
   :none_of([:equals("skipped", :text("")), :at_least("n", 3)]) => true
 }
+
+fn reads_as(facts: [Fact], expected: Str) -> Bool {
+  facts.map(fact => "{fact}").join("; ") == expected
+}
+
+test "a custom condition gets its answers in the order of its ids, and then of the route" {
+  expected = "age[Tom] = 3; age[Rex] = 5; owner = Al; vet = Jo"
+  var interview = Interview(Form([
+    ask("owner", "", :text),
+    ask("pets", "", :list),
+    :for_each("pets", [ask("age", "", :number(0, 30))]),
+    ask("vet", "", :text),
+    :when(:custom(["age", "owner", "vet"], reads_as(_, expected)), [ask("in_order", "", :text)]),
+  ]))
+
+  say(edit interview, [("vet", "Jo"), ("owner", "Al")])
+  interview.answer(at("pets"), :items(["Tom", "Rex"]))
+  interview.answer(at("age", ["Rex"]), :number(5))
+  interview.answer(at("age", ["Tom"]), :number(3))
+  expect interview.next()?.place == at("in_order")
+}

@@ -47,3 +47,23 @@ test "only the rounds after an unsettled one are on hold" {
   expect fates_of(interview)
     == "year:stands paid[1]:stands more[1]:needs_confirming wage[1]:dormant paid[2]:on_hold"
 }
+
+test "a waiting question is on hold only if one of its stored answers still fits it" {
+  var interview = Interview(Form([
+    ask("brand", "", :text),
+    ask("size", "", :one_of(["S", "M", "L"]), depends_on: ["brand"]),
+  ]))
+
+  say(edit interview, [("brand", "Acme"), ("size", "S"), ("brand", "Bolt"), ("size", "M")])
+
+  // The brand has to be picked from a list now, so the size is waiting for it.
+  (size, fate) = each(("S", "on_hold"), ("M", "on_hold"), ("L", "unanswered"))
+  revised = Form([
+    ask("brand", "", :one_of(["Crux"])),
+    ask("size", "", :one_of([size]), depends_on: ["brand"]),
+  ])
+
+  resumed = Interview.resume(revised, interview.memory)
+  expect fates_of(resumed) == "brand:unanswered size:{fate}"
+  expect resumed.stored(at("size")).size == 2
+}
