@@ -2,7 +2,9 @@
 // steps as they were written, searching plain lists. It calls nothing of the package's.
 
 import random
-import ../retrace { Condition, Fact, Fate, Form, Interview, Place, Preview, Question, Step, Value }
+import ../retrace {
+  Answer, Condition, Fact, Fate, Form, Interview, Place, Preview, Question, Step, Stop, Value,
+}
 import ./random_forms { random_steps, random_value }
 
 data Entry { place: Place, context: Set<Fact>, value: Value }
@@ -122,7 +124,10 @@ fn Model.holds(self, condition: Condition, path: [Round]) -> Bool? {
     :equals(id, value) => (try @facts([id], path)).any(fact => fact.value == value)
     :includes(id, item) => (try @facts([id], path)).any(f => f.value is :items(xs) and xs.has(item))
     :at_least(id, least) => (try @facts([id], path)).any(f => f.value is :number(n) and n >= least)
-    :custom(ids, passes) => passes(try @facts(ids, path))
+    :custom(ids, passes) => {
+      _ = try @settled(ids, path)
+      passes(ids.flat_map(id => @facts([id], path) else panic("it's settled")))
+    }
     :all_of(parts) => @holds(:none_of(parts.map(part => Condition.none_of([part]))), path)
     :none_of(parts) => not try @holds(:any_of(parts), path)
     :any_of(parts) => {
@@ -137,6 +142,26 @@ fn Model.facts(self, ids: List<Text>, path: [Round]) -> List<Fact>? {
 }
 
 fn Model.visit_at(self, place: Place) -> Visit? { @visits.first_where(v => v.place == place) }
+
+// Returns the latest answer from each context, in the order that the contexts first came up.
+fn Model.stored(self, place: Place) -> List<Entry> {
+  var entries = List<Entry>()
+  for entry in @log.filter(entry => entry.place == place) {
+    match entries.find_where(earlier => earlier.context == entry.context) {
+      some(at) => entries[at] = entry
+      none => entries.push(entry)
+    }
+  }
+
+  entries
+}
+
+// The sort is stable, so the later of two that are as near comes last.
+fn Model.offer(self, visit: Visit) -> Entry? {
+  if visit.value is not none { return none }
+  context = try visit.context
+  @stored(visit.place).sorted_by(entry => entry.context.intersection(context).size).last()
+}
 
 fn Model.next(self) -> Place? { @visits.first_where(visit => visit.value is none)?.place }
 
@@ -181,19 +206,32 @@ fn expected_preview(before: Model, after: Model, changed: Place) -> Preview {
   preview
 }
 
+fn entry_of(place: Place, answer: Answer) -> Entry {
+  Entry { place, context: Set.of(answer.context), value: answer.value }
+}
+
+fn offer_at(stop: Stop) -> Entry? {
+  if stop.status is :needs_confirming(offer) { entry_of(stop.place, offer) } else { none }
+}
+
 fn expect_agreement(interview: Interview, model: Model) {
   expect interview.stops().map(stop => stop.place) == model.visits.map(visit => visit.place)
-  expect interview.fates() == model.fates()
+  expect interview.is_route_known() == model.doubts.is_empty()
   expect interview.next()?.place == model.next()
   for index, stop in interview.stops() {
-    expect stop.context.map(context => Set.of(context)) == model.visits[index].context
-    expect stop.status.value() == model.visits[index].value
-    if stop.status is :needs_confirming(offer) {
-      offered_in = Set.of(offer.context)
-      given =
-        model.log.last_where(entry => entry.place == stop.place and entry.context == offered_in)
-      expect given?.value == offer.value
-    }
+    visit = model.visits[index]
+    expect stop.context
+      == visit.context.map(context => context.keys().sorted_by(fact => fact.place))
+    expect interview.stop(stop.place) == stop
+    expect stop.status.value() == visit.value and interview.value(stop.place) == visit.value
+    expect (stop.status == :waiting) == (visit.context is none)
+    expect offer_at(stop) == model.offer(visit)
+  }
+
+  fates = model.fates()
+  expect interview.fates().entry_list() == fates.entry_list()
+  for place, _ in fates {
+    expect interview.stored(place).map(answer => entry_of(place, answer)) == model.stored(place)
   }
 
   if model.next() is none {

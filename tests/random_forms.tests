@@ -87,6 +87,7 @@ fn Maker.condition(edit self, depth: Int) -> Condition {
 
   asked = copy @earlier()
   if @rng.below(6) == 0 { return :custom([asked.id], has_odd_size) }
+  if @rng.below(6) == 0 { return :custom([asked.id, @earlier().id], is_rising) }
   match asked.kind {
     :number(_, _) => :at_least(asked.id, 1)
     :list | :many_of(_) => :includes(asked.id, "x")
@@ -95,3 +96,6 @@ fn Maker.condition(edit self, depth: Int) -> Condition {
 }
 
 fn has_odd_size(facts: [Fact]) -> Bool { facts.size % 2 == 1 }
+
+// This depends on the answers' values and order.
+fn is_rising(facts: [Fact]) -> Bool { facts.map(fact => "{fact.value}").is_sorted() }
