@@ -21,6 +21,7 @@
 - After a section, one of those tests passes if any round's answer does, but it's undecided until all the rounds' answers stand.
 - `all_of`, `any_of` and `none_of` are decided as soon as one part decides them.
 - A question can't refer to an earlier round of its own section.
+- An answer inside an undecided branch or section is on hold, even if something else would keep it off the route or stop it from counting.
 - Confirming an answer that already stands is refused.
 - A preview lists only the places whose fate changes, or where another stored answer would stand, and never the changed place itself. A dormant answer that would go on hold isn't listed.
 - Under a revised form, answers are matched by question id and rounds. One that no longer fits its question is kept, but neither counts nor is offered, and a waiting question that has only such answers is unanswered, not on hold. Rewording a question changes nothing, so give it a new id if its meaning changes.

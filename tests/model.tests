@@ -1,9 +1,10 @@
 // Compares interviews on random forms with a slow model. The model logs every answer, and walks the
 // steps as they were written, searching plain lists. It calls nothing of the package's.
 
-import random
+import json
+import random { Rng }
 import ../retrace {
-  Answer, Condition, Fact, Fate, Form, Interview, Place, Preview, Question, Step, Stop, Value,
+  Answer, Condition, Fact, Fate, Form, Interview, Kind, Place, Preview, Question, Step, Stop, Value,
 }
 import ./random_forms { random_steps, random_value }
 
@@ -12,10 +13,10 @@ data Entry { place: Place, context: Set<Fact>, value: Value }
 // `section` is the path to the section's step in the form.
 data Round { section: Text, name: Text }
 
-data Visit { place: Place, path: List<Round>, context: Set<Fact>?, value: Value?, is_choice: Bool }
+data Visit { place: Place, path: List<Round>, context: Set<Fact>?, value: Value?, kind: Kind }
 
-// A question that may yet be asked somewhere within `path`, but not in the rounds listed.
-data Doubt { id: Text, path: List<Round>, except_rounds: List<Text> }
+// A question that may yet be asked somewhere within `path`, but not in the rounds that are done.
+data Doubt { id: Text, path: List<Round>, done_rounds: Int }
 
 type Model { log: List<Entry> = [], visits: List<Visit> = [], doubts: List<Doubt> = [] }
 
@@ -62,31 +63,32 @@ fn Model.round_names(self, id: Str, path: [Round]) -> List<Text>? {
   [visit] = try @settled([id], path) else return []
   match visit.value {
     some(:number(count)) => List.filled_by(count, index => "{index + 1}")
-    // The random forms list a many_of's options backward.
-    some(:items(items)) => if visit.is_choice { items.sorted().reversed() } else { items }
+    some(:items(items)) => match visit.kind {
+      :many_of(options) => items.sorted_by(item => options.find(item) else panic("it fits"))
+      else => items
+    }
     else => panic("only a number or items can drive a section")
   }
 }
 
 fn Model.go_round(edit self, id: Str, body: [Step], section: Str, path: List<Round>) {
-  var done = List<Text>()
+  var done = 0
   loop {
-    name = "{done.size + 1}"
-    inside = path + [Round { section, name }]
+    inside = path + [Round { section, name: "{done + 1}" }]
     @walk(body, section, inside)
-    done.push(name)
+    done += 1
     more = @holds(:equals(id, :yes_no(true)), inside) else return @doubt(body, path, done)
     if not more { return }
   }
 }
 
-fn Model.doubt(edit self, steps: [Step], path: [Round], except_rounds: List<Text> = []) {
+fn Model.doubt(edit self, steps: [Step], path: [Round], done_rounds: Int = 0) {
   for step in steps {
     match step {
-      :ask(question) => @doubts.push(Doubt { id: question.id, path, except_rounds })
-      :either(_, body, otherwise) => @doubt(body + otherwise, path, except_rounds)
+      :ask(question) => @doubts.push(Doubt { id: question.id, path, done_rounds })
+      :either(_, body, otherwise) => @doubt(body + otherwise, path, done_rounds)
       :when(_, body) | :for_each(_, body) | :times(_, body) | :while_yes(_, body) => {
-        @doubt(body, path, except_rounds)
+        @doubt(body, path, done_rounds)
       }
     }
   }
@@ -100,8 +102,21 @@ fn Model.visit(edit self, question: Question, path: [Round]) {
     )
   })
 
-  value = @log.last_where(entry => entry.place == place and entry.context == context)?.value
-  @visits.push(Visit { place, path, context, value, is_choice: question.kind is :many_of(_) })
+  value = @fitting(place, question.kind).first_where(entry => entry.context == context)?.value
+  @visits.push(Visit { place, path, context, value, kind: question.kind })
+}
+
+// Only values that some version of a form took are logged, so no list has an item twice.
+fn fits(kind: Kind, value: Value) -> Bool {
+  match value {
+    :yes_no(_) => kind == :yes_no
+    :number(number) => kind is :number(low, high) and low <= number <= high
+    :text(text) => kind == :text or (kind is :one_of(options) and options.has(text))
+    :items(items) => {
+      kind == :list
+        or (kind is :many_of(options) and items == options.filter(o => items.has(o)).sorted())
+    }
+  }
 }
 
 fn fact_of(visit: Visit) -> Fact {
@@ -156,11 +171,16 @@ fn Model.stored(self, place: Place) -> List<Entry> {
   entries
 }
 
+fn Model.fitting(self, place: Place, kind: Kind) -> List<Entry> {
+  @stored(place).filter(entry => fits(kind, entry.value))
+}
+
 // The sort is stable, so the later of two that are as near comes last.
 fn Model.offer(self, visit: Visit) -> Entry? {
   if visit.value is not none { return none }
   context = try visit.context
-  @stored(visit.place).sorted_by(entry => entry.context.intersection(context).size).last()
+  entries = @fitting(visit.place, visit.kind)
+  entries.sorted_by(entry => entry.context.intersection(context).size).last()
 }
 
 fn Model.next(self) -> Place? { @visits.first_where(visit => visit.value is none)?.place }
@@ -171,14 +191,16 @@ fn Model.fate(self, place: Place) -> Fate {
   }
 
   if visit.value is not none { return :stands }
-  if not @log.any(entry => entry.place == place) { return :unanswered }
+  if @fitting(place, visit.kind).is_empty() { return :unanswered }
   if visit.context is none { :on_hold } else { :needs_confirming }
 }
 
+// A place from another version of the form may have any rounds.
 fn may_reach(doubt: Doubt, place: Place) -> Bool {
+  next_round = place.rounds.get(doubt.path.size)?.to_int()
   doubt.id == place.question
-    and doubt.path.map(round => round.name) == place.rounds[..doubt.path.size]
-    and not doubt.except_rounds.any(name => place.rounds[doubt.path.size] == name)
+    and doubt.path.map(round => round.name) == place.rounds.first_items(doubt.path.size)
+    and (doubt.done_rounds == 0 or (next_round is some(number) and number > doubt.done_rounds))
 }
 
 fn Model.fates(self) -> Map<Place, Fate> {
@@ -241,32 +263,54 @@ fn expect_agreement(interview: Interview, model: Model) {
   }
 }
 
+// Answers, changes or confirms something, in both the interview and the model.
+fn take_turn(edit rng: Rng, steps: [Step], edit interview: Interview, edit model: Model) {
+  // The next question is never waiting, and any other that isn't can be answered too.
+  open = interview.stops().filter(stop => stop.status != :waiting)
+  stop = copy if interview.next() is some(next) and rng.below(3) > 0 {
+    next
+  } else {
+    open[rng.below(open.size)]
+  }
+
+  var value = random_value(edit rng, stop.question.kind)
+  is_confirming = stop.status is :needs_confirming(_) and rng.below(2) == 0
+  if is_confirming and stop.status is :needs_confirming(offer) { value = offer.value }
+  preview = interview.preview(stop.place, value)
+  if is_confirming { interview.confirm(stop.place) } else { interview.answer(stop.place, value) }
+
+  if stop.question.kind is :many_of(_) and edit value is :items(items) { items.sort() }
+  context = model.visit_at(stop.place)?.context else panic("the question can be asked")
+  after = replayed(steps, model.log + [Entry { place: stop.place, context, value }])
+  expect preview == expected_preview(model, after, stop.place)
+  expect_agreement(interview, after)
+  model = after
+}
+
+fn reloaded(steps: [Step], interview: Interview) -> Interview {
+  Interview.resume(Form(steps), json.decode(json.encode(interview.memory)))
+}
+
 test "an interview agrees with the model, whatever is answered, changed or confirmed" (seed: u32) {
   set_time_limit(120s)
   steps = random_steps(seed)
   var rng = random.new(Int(seed) + 1), interview = Interview(Form(steps))
   var model = replayed(steps, [])
-  for _ in 0..40 {
-    // The next question is never waiting, and any other that isn't can be answered too.
-    open = interview.stops().filter(stop => stop.status != :waiting)
-    stop = copy if interview.next() is some(next) and rng.below(3) > 0 {
-      next
-    } else {
-      open[rng.below(open.size)]
-    }
+  for _ in 0..40 { take_turn(edit rng, steps, edit interview, edit model) }
+}
 
-    var value = random_value(edit rng, stop.question.kind)
-    is_confirming = stop.status is :needs_confirming(_) and rng.below(2) == 0
-    if is_confirming and stop.status is :needs_confirming(offer) { value = offer.value }
-    preview = interview.preview(stop.place, value)
-    if is_confirming { interview.confirm(stop.place) } else { interview.answer(stop.place, value) }
-
-    if stop.question.kind is :many_of(_) and edit value is :items(items) { items.sort() }
-    context = model.visit_at(stop.place)?.context else panic("the question can be asked")
-    after = replayed(steps, model.log + [Entry { place: stop.place, context, value }])
-    expect preview == expected_preview(model, after, stop.place)
-    expect_agreement(interview, after)
-    model = after
+test "an interview agrees with the model, as it's saved and resumed under revised forms" (
+  seed: u32,
+) {
+  set_time_limit(120s)
+  var rng = random.new(Int(seed) + 1), interview = Interview(Form([])), model = Model {}
+  for version in [0, 1, 2, 0] {
+    steps = random_steps(seed, version)
+    interview = reloaded(steps, interview)
+    model = replayed(steps, model.log)
+    expect_agreement(interview, model)
+    for _ in 0..12 { take_turn(edit rng, steps, edit interview, edit model) }
+    expect reloaded(steps, interview) == interview
   }
 }
 

@@ -6,10 +6,14 @@ import ../retrace { Condition, Fact, Kind, Step, Value, ask }
 
 data Asked { id: Text, kind: Kind, is_repeated: Bool = false }
 
-type Maker { rng: Rng, asked: List<Asked> = [] }
+// `reviser` has its own numbers, so that most of a revised form is the same as the original.
+type Maker { rng: Rng, reviser: Rng?, asked: List<Asked> = [] }
 
-pub fn random_steps(seed: Int) -> List<Step> {
-  var maker = Maker { rng: random.new(seed) }
+// Each version after 0 is a revision of that one. It changes some questions' kinds, dependencies
+// and ids, and may have other steps from some point on, which use the same ids.
+pub fn random_steps(seed: Int, version: Int = 0) -> List<Step> {
+  reviser = if version > 0 { random.new(seed + version) } else { none }
+  var maker = Maker { rng: random.new(seed), reviser }
   maker.steps(5, 3)
 }
 
@@ -17,19 +21,38 @@ pub fn random_value(edit rng: Rng, kind: Kind) -> Value {
   match kind {
     :yes_no => :yes_no(rng.below(2) == 0)
     :number(low, high) => :number(low + rng.below(high - low + 1))
-    :text | :one_of(_) => :text(if rng.below(2) == 0 { "x" } else { "y" })
-    :many_of(_) | :list => {
-      var items: List<Text> = ["x", "y"]
+    :text => random_value(edit rng, :one_of(["x", "y"]))
+    :one_of(options) => :text(options[rng.below(options.size)])
+    :list => random_value(edit rng, :many_of(["x", "y"]))
+    :many_of(options) => {
+      var items = copy options
       rng.shuffle(edit items)
-      items.truncate(rng.below(3))
+      items.truncate(rng.below(options.size + 1))
       :items(items)
     }
+  }
+}
+
+fn Maker.revises(edit self, one_in: Int) -> Bool {
+  edit reviser = @reviser else return false
+  reviser.below(one_in) == 0
+}
+
+// The new kind can drive the same sections and conditions, but takes other values.
+fn revised(kind: Kind) -> Kind {
+  match kind {
+    :number(_, high) => :number(1, high)
+    :one_of(_) | :text => :one_of(["x", "z"])
+    :many_of(_) => :many_of(["x"])
+    :list => :many_of(["x", "y"])
+    :yes_no => kind
   }
 }
 
 fn Maker.steps(edit self, count: Int, depth: Int) -> List<Step> {
   var steps = List<Step>()
   for _ in 0..count {
+    if @revises(one_in: 20) { _ = @rng.next() }
     if depth > 0 and not @asked.is_empty() and @rng.below(2) == 0 {
       steps.push(@block(depth - 1))
     } else {
@@ -41,10 +64,13 @@ fn Maker.steps(edit self, count: Int, depth: Int) -> List<Step> {
   steps
 }
 
-fn Maker.question(edit self, kind: Kind) -> Step {
+fn Maker.question(edit self, original: Kind) -> Step {
   var depends_on = List<Text>()
   for _ in 0..min(@rng.below(3), @asked.size) { depends_on.push(@earlier().id) }
-  id = "q{@asked.size}"
+  if @revises(one_in: 8) { _ = depends_on.pop() }
+  if @revises(one_in: 8) and @asked.last() is some(last) { depends_on.push(last.id) }
+  kind = if @revises(one_in: 3) { revised(original) } else { original }
+  id = if @revises(one_in: 12) { "new{@asked.size}" } else { "q{@asked.size}" }
   @asked.push(Asked { id, kind })
   ask(id, "", kind, depends_on)
 }
@@ -63,8 +89,8 @@ fn Maker.block(edit self, depth: Int) -> Step {
       0 => return :when(condition, body)
       1 => return :either(condition, body, @steps(1, depth))
       else => {
-        id = "q{@asked.size}"
         more = @question(:yes_no)
+        id = copy @asked[@asked.size - 1].id
         last = if @rng.below(3) == 0 { Step.when(condition, [more]) } else { more }
         :while_yes(id, body + [last])
       }

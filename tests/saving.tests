@@ -1,5 +1,5 @@
 import json
-import ../retrace { Context, Form, Interview, Memory, ask, at }
+import ../retrace { Context, Form, Interview, Memory, Value, ask, at }
 import ./helpers { outline, say }
 
 fn first_version() -> Form {
@@ -35,6 +35,48 @@ test "what was saved in the first release can still be read" {
 
   expect outline(Interview.resume(first_version(), json.decode(saved)))
     == "country=DE plan? price~9"
+}
+
+fn pets_form() -> Form {
+  Form([
+    ask("insured", "", :yes_no),
+    ask("days", "", :many_of(["Mon", "Fri"])),
+    ask("pets", "", :list),
+    :for_each("pets", [
+      ask("toys", "", :number(0, 9), depends_on: ["insured"]),
+      :times("toys", [ask("cost", "", :number(Int.min_value(), Int.max_value()), ["toys"])]),
+    ]),
+  ])
+}
+
+test "the first release's JSON is read for every kind of value, and inside nested sections" {
+  insured = `{"place":{"question":"insured","rounds":[]},"value":{"yes_no":true}}`
+  toys = `{"place":{"question":"toys","rounds":["Tom"]},"value":{"number":1}}`
+  saved = """
+    \{"answers":[
+      [\{"question":"insured","rounds":[]},[\{"value":\{"yes_no":true},"context":[]}]],
+      [\{"question":"days","rounds":[]},[\{"value":\{"items":["Fri","Mon"]},"context":[]}]],
+      [\{"question":"pets","rounds":[]},[\{"value":\{"items":["Tom","Rex"]},"context":[]}]],
+      [\{"question":"toys","rounds":["Tom"]},[\{"value":\{"number":1},"context":[{insured}]}]],
+      [\{"question":"cost","rounds":["Tom","1"]},
+        [\{"value":\{"number":-7},"context":[{insured},{toys}]}]]]}
+    """
+
+  expect outline(Interview.resume(pets_form(), json.decode(saved)))
+    == "insured=yes days=Fri, Mon pets=Tom, Rex toys[Tom]=1 cost[Tom][1]=-7 toys[Rex]?"
+}
+
+test "odd names of rounds and the largest numbers are saved exactly" {
+  name = each("", " ", "1", "a][b", "\"\\\n", "é🐈")
+  cost = Value.number(each(Int.min_value(), Int.max_value(), (1 << 53) + 1))
+  var interview = Interview(pets_form())
+  interview.answer(at("insured"), :yes_no(false))
+  interview.answer(at("pets"), :items([name]))
+  interview.answer(at("toys", [name]), :number(1))
+  interview.answer(at("cost", [name, "1"]), cost)
+
+  resumed = Interview.resume(pets_form(), json.decode(json.encode(interview.memory)))
+  expect resumed == interview and resumed.value(at("cost", [name, "1"])) == cost
 }
 
 test "other JSON isn't mistaken for an empty memory" {
