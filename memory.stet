@@ -58,6 +58,8 @@ internal fn Memory.store(edit self, place: Place, context: Context, value: Value
     other == context or @recall(place, other) == (old self).recall(place, other)
   }
 
+  claim every answer in (old self).at(place) { answer.context == context or @at(place).has(answer) }
+
   edit answers = @answers.get_or_insert(place, [])
   if position_of(answers, context) is some(position) {
     answers[position].value = value

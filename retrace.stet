@@ -67,11 +67,17 @@ pub type Interview { form: Form, pub readonly memory: Memory, route: route.Route
   claim @route == route.retrace(@form, @memory)
   claim @route.is_justified_by(@memory) and @route.follows(@form)
 
-pub fn Interview.new(take form: Form) -> Interview { Interview.resume(form, Memory.new()) }
+pub fn Interview.new(take form: Form) -> Interview {
+  claim every place: Place { result.stored(place).is_empty() }
+
+  Interview.resume(form, Memory.new())
+}
 
 // Carries on from another interview's `memory`, which can be saved as JSON. The form may have been
 // revised since, and each answer is judged by what it says now.
 pub fn Interview.resume(take form: Form, take saved: Memory) -> Interview {
+  claim identical(result.memory, old saved) and identical(result.form, old form)
+
   Interview { route: route.retrace(form, saved), form, memory: saved }
 }
 
@@ -130,6 +136,9 @@ pub fn Interview.answer(edit self, place: Place, value: Value) fails Refusal {
   }
 
   claim every other: Place { other == place or @stored(other) == (old self).stored(other) }
+  claim every answer in (old self).stored(place) {
+    answer.context == (old self).stop(place)?.context or @stored(place).has(answer)
+  }
 
   stop = @route.stop(place) else fail :off_route(place)
   context = stop.context else fail :waiting(place)
@@ -156,6 +165,16 @@ pub fn Interview.confirm(edit self, place: Place) fails Refusal {
   }
 
   claim if fails { identical(self, old self) }
+  claim identical(@form, old @form)
+
+  // No stored answer is touched, except under the context that the question has now.
+  claim every other: Place { other == place or @stored(other) == (old self).stored(other) }
+  claim every answer in (old self).stored(place) {
+    answer.context == (old self).stop(place)?.context or @stored(place).has(answer)
+  }
+
+  // The answer that was offered stays under its old context.
+  claim if (old self).stop(place)?.status is :needs_confirming(offer) { @stored(place).has(offer) }
 
   stop = @route.stop(place) else fail :off_route(place)
   match stop.status {
