@@ -93,10 +93,25 @@ internal spec fn Memory.justifies(
   }
 
   match status {
-    :needs_confirming(offer) => @at(place).has(offer) and kind.accepts(offer.value)
+    :needs_confirming(offer) => {
+      @at(place).has(offer)
+        and kind.accepts(offer.value)
+        and is_nearest(offer, @at(place), kind, known)
+    }
     :unanswered => not @at(place).any(answer => kind.accepts(answer.value))
     :stands(_) | :waiting => false
   }
+}
+
+// Whether no answer that fits has more in common with this context than the offer does.
+spec fn is_nearest(offer: Answer, answers: [Answer], kind: Kind, context: Context) -> Bool {
+  every other in answers {
+    not kind.accepts(other.value) or in_common(other, context) <= in_common(offer, context)
+  }
+}
+
+spec fn in_common(answer: Answer, context: Context) -> Int {
+  answer.context.count(fact => context.has(fact))
 }
 
 fn position_of(answers: [Answer], context: Context) -> Size? {
@@ -107,6 +122,7 @@ fn position_of(answers: [Answer], context: Context) -> Size? {
 fn nearest(answers: [Answer], kind: Kind, context: Context) -> Answer? {
   claim (result is not none) == answers.any(answer => kind.accepts(answer.value))
   claim if result is some(answer) { answers.has(answer) and kind.accepts(answer.value) }
+  claim if result is some(answer) { is_nearest(answer, answers, kind, context) }
 
   facts = Set.of(context)
   var best: Answer? = none, most_shared = 0
@@ -115,7 +131,12 @@ fn nearest(answers: [Answer], kind: Kind, context: Context) -> Answer? {
       most_shared == 0 and every passed in answers[..at] { not kind.accepts(passed.value) }
     }
 
+    invariant if best is some(offer) {
+      most_shared == in_common(offer, context) and is_nearest(offer, answers[..at], kind, context)
+    }
+
     shared_count = answer.context.count(fact => facts.has(fact))
+    prove shared_count == in_common(answer, context)
     if kind.accepts(answer.value) and shared_count >= most_shared {
       best = answer
       most_shared = shared_count

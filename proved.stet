@@ -1,6 +1,7 @@
 // Rules about several calls. This file is only here for its proofs, and users can't import it.
 
-import ./retrace { Interview, Place, Value }
+import json
+import ./retrace { Interview, Memory, Place, Value }
 
 // Changing an answer and changing it straight back is always allowed, and leaves no trace.
 pub fn change_and_change_back(edit interview: Interview, place: Place, value: Value) {
@@ -9,4 +10,9 @@ pub fn change_and_change_back(edit interview: Interview, place: Place, value: Va
   original = interview.value(place) else return
   interview.answer(place, value) catch _ { return }
   interview.answer(place, original)
+}
+
+// What's saved reads back as it was.
+pub proof fn saving_loses_nothing(memory: Memory) {
+  claim json.decode<Memory>(json.encode(memory)) == memory
 }

@@ -50,6 +50,14 @@ pub fn Kind.normalize(self, value: Value) -> Value? {
   claim if result is some(stored) { @accepts(stored) }
   claim if @accepts(value) { result == value }
 
+  // Nothing but the order of a `many_of`'s choices is ever altered.
+  claim if result is some(stored) and stored != value {
+    self is :many_of(_)
+      and value is :items(given)
+      and stored is :items(kept)
+      and is_permutation(kept, given)
+  }
+
   if @accepts(value) { return value }
   :items(items) = value else return none
   sorted = Value.items(items.sorted())
