@@ -47,7 +47,19 @@ type Settled { fact: Fact, basis: List<Size> }
 // where the questions after each of those sections look.
 type Found { answers: List<Size> = [], is_unsettled: Bool = false }
 
+// Whether nothing so far is unsettled or undecided.
+pub spec fn Cursor.is_clear(self) -> Bool {
+  @gaps.is_empty() and every _, found in @found { not found.is_unsettled }
+}
+
+// Whether the question that it's at, if any, can be asked.
+pub spec fn Cursor.can_ask(self) -> Bool {
+  if @slot is some(slot) { slot.context is not none } else { true }
+}
+
 pub fn Cursor.start(form: Form) -> Cursor {
+  claim result.is_clear() and result.can_ask()
+
   var cursor = Cursor {}
   cursor.seek_question(form)
   cursor
@@ -55,6 +67,9 @@ pub fn Cursor.start(form: Form) -> Cursor {
 
 // Moves on to the next question. `value` is the answer that stands at this one, if any does.
 pub fn Cursor.after(take self, form: Form, value: Value?) -> Cursor {
+  // Only a question with no standing answer can make a later one wait, or leave a gap.
+  claim if (old self).is_clear() and value is not none { result.is_clear() and result.can_ask() }
+
   slot = @slot.take() else return self
   @record(form, slot, value)
   @position += 1
@@ -63,6 +78,8 @@ pub fn Cursor.after(take self, form: Form, value: Value?) -> Cursor {
 }
 
 fn Cursor.record(edit self, form: Form, slot: Slot, value: Value?) {
+  claim if (old self).is_clear() and value is not none { @is_clear() }
+
   if value is some(standing) and @basis_of(form, slot.question) is some(basis) {
     index = @settled.size
     @settled.push(Settled { fact: Fact { place: slot.place, value: standing }, basis })
@@ -82,7 +99,12 @@ fn Cursor.edit_found(edit self, id: Str, change: fn(edit Found)) {
 // Moving through the form
 
 fn Cursor.seek_question(edit self, form: Form) {
+  proved require @slot is none
+  claim if (old self).is_clear() { @is_clear() and @can_ask() }
+
   loop {
+    invariant @slot is none and if (old self).is_clear() { @is_clear() } else { true }
+
     if @sections.last()?.end == @position {
       @end_round(form)
       continue
@@ -100,6 +122,8 @@ fn Cursor.seek_question(edit self, form: Form) {
 }
 
 fn Cursor.enter(edit self, form: Form, block: Block) {
+  claim if (old self).is_clear() { @is_clear() }
+
   plan: Plan = match block.opening {
     :when(condition) => {
       holds = @holds(form, condition) else return @leave_gap(form, @position, block.end)
@@ -145,6 +169,8 @@ fn Cursor.begin_round(edit self, take section: Section) {
 }
 
 fn Cursor.end_round(edit self, form: Form) {
+  claim if (old self).is_clear() { @is_clear() }
+
   // This is read while the round is still open, so as to get its own answer.
   goes_on = match @sections[@sections.size - 1].plan {
     :named(_) => some(true)
@@ -193,6 +219,8 @@ fn Cursor.context_of(self, form: Form, question: Question) -> Context? {
 
 // Returns the answers that a question depends on, directly or through others.
 fn Cursor.basis_of(self, form: Form, question: Question) -> List<Size>? {
+  claim if @is_clear() { result is not none }
+
   var basis = Set<Size>()
   for id in question.depends_on {
     for index in try @answers_to(form, id) {
@@ -208,6 +236,8 @@ fn Cursor.basis_of(self, form: Form, question: Question) -> List<Size>? {
 }
 
 fn Cursor.holds(self, form: Form, condition: Condition) -> Bool? {
+  claim if @is_clear() { result is not none }
+
   match condition {
     :equals(id, wanted) => @any_answer(form, id, value => value == wanted)
     :includes(id, item) => @any_answer(form, id, value => value is :items(all) and all.has(item))
@@ -229,6 +259,8 @@ fn Cursor.any_answer(self, form: Form, id: Str, passes: fn(Value) -> Bool) -> Bo
 
 // One part with this outcome decides the matter, even if others are unsettled.
 fn Cursor.any_is(self, form: Form, outcome: Bool, parts: [Condition]) -> Bool? {
+  claim if @is_clear() { result is not none }
+
   var is_undecided = false
   for part in parts {
     match @holds(form, part) {

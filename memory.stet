@@ -68,6 +68,28 @@ internal fn Memory.store(edit self, place: Place, context: Context, value: Value
   }
 }
 
+// This is `store` as a claim can call it. To a proof, it's none if the call doesn't return.
+internal fn Memory.after_store(self, place: Place, context: Context, value: Value) -> Memory? {
+  var memory = copy self
+  memory.store(place, context, value)
+  memory
+}
+
+internal proof fn storing_is_undone(
+  memory: Memory,
+  place: Place,
+  context: Context,
+  value: Value,
+  original: Value,
+) {
+  require memory.recall(place, context) == original
+
+  claim if memory.after_store(place, context, value) is some(changed)
+      and changed.after_store(place, context, original) is some(back) {
+    identical(back, memory)
+  }
+}
+
 // An answer that doesn't fit the question's kind is ignored, since it may have been stored under
 // an earlier version of the form.
 internal fn Memory.status(self, place: Place, kind: Kind, context: Context?) -> Status {
@@ -105,6 +127,8 @@ internal spec fn Memory.justifies(
 
 // Whether no answer that fits has more in common with this context than the offer does.
 spec fn is_nearest(offer: Answer, answers: [Answer], kind: Kind, context: Context) -> Bool {
+  opaque
+
   every other in answers {
     not kind.accepts(other.value) or in_common(other, context) <= in_common(offer, context)
   }

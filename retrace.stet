@@ -66,6 +66,7 @@ Incomplete is Shown {
 pub type Interview { form: Form, pub readonly memory: Memory, route: route.Route }
   claim @route == route.retrace(@form, @memory)
   claim @route.is_justified_by(@memory) and @route.follows(@form)
+  claim @route.is_never_stuck()
 
 pub fn Interview.new(take form: Form) -> Interview {
   claim every place: Place { result.stored(place).is_empty() }
@@ -91,7 +92,18 @@ pub fn Interview.stop(self, place: Place) -> read Stop? {
 }
 
 // Returns the answer at a place, if it counts.
-pub fn Interview.value(self, place: Place) -> Value? { (try @stop(place)).status.value() }
+pub fn Interview.value(self, place: Place) -> Value? {
+  claim result
+    == if @stop(place) is some(stop) and stop.status is :stands(value) { some(value) } else { none }
+  claim if result is some(value) {
+    @stop(place) is some(stop)
+      and stop.context is some(context)
+      and @memory.recall(place, context) == value
+      and stop.question.kind.accepts(value)
+  }
+
+  (try @stop(place)).status.value()
+}
 
 // Whether the route is known to its end. If it isn't, `stops` leaves out what's still undecided.
 pub fn Interview.is_route_known(self) -> Bool { @route.is_known() }
@@ -108,7 +120,12 @@ pub fn Interview.stored(self, place: Place) -> [Answer] {
 }
 
 // Returns the first question that has to be answered or confirmed, or none if all is done.
-pub fn Interview.next(self) -> read Stop? { @route.next() }
+pub fn Interview.next(self) -> read Stop? {
+  claim result == @stops().first_where(stop => stop.status is not :stands(_))
+  claim if result is some(stop) { stop.status is (:unanswered | :needs_confirming(_)) }
+
+  @route.next()
+}
 
 // Answers any question on the route that isn't waiting, or changes its answer.
 pub fn Interview.answer(edit self, place: Place, value: Value) fails Refusal {
@@ -138,6 +155,12 @@ pub fn Interview.answer(edit self, place: Place, value: Value) fails Refusal {
   claim every other: Place { other == place or @stored(other) == (old self).stored(other) }
   claim every answer in (old self).stored(place) {
     answer.context == (old self).stop(place)?.context or @stored(place).has(answer)
+  }
+
+  claim if (old self).stop(place) is some(stop)
+      and stop.context is some(context)
+      and stop.question.kind.normalize(value) is some(stored) {
+    identical(some(@memory), (old @memory).after_store(place, context, stored))
   }
 
   stop = @route.stop(place) else fail :off_route(place)
@@ -188,6 +211,8 @@ pub fn Interview.confirm(edit self, place: Place) fails Refusal {
 pub fn Interview.submit(self) -> List<Fact> fails Incomplete {
   claim succeeds == (@next() is none)
   claim succeeds == @stops().all(stop => stop.status is :stands(_))
+  claim if succeeds { @is_route_known() }
+  claim if fails Incomplete(incomplete) { incomplete.next == @next()?.place }
   claim if succeeds { result.size == @stops().size }
   claim if succeeds {
     every index, fact in result {

@@ -15,6 +15,7 @@ pub data Route { stops: List<Stop>, gaps: List<Gap> }
 pub fn retrace(form: Form, memory: Memory) -> Route {
   claim result.is_justified_by(memory)
   claim result.follows(form)
+  claim result.is_never_stuck()
 
   var stops = List<Stop>(), cursor = Cursor.start(form)
   while cursor.slot is some(slot) {
@@ -23,6 +24,8 @@ pub fn retrace(form: Form, memory: Memory) -> Route {
     }
 
     invariant identical(replayed(form, stops), some(cursor))
+    invariant if all_stand(stops) { cursor.is_clear() and cursor.can_ask() }
+    invariant waits_only_for_earlier(stops)
 
     status = memory.status(slot.place, slot.question.kind, slot.context)
     stops.push(Stop { question: slot.question, place: slot.place, context: slot.context, status })
@@ -50,6 +53,21 @@ pub spec fn Route.is_justified_by(self, memory: Memory) -> Bool {
   every stop in @stops {
     memory.justifies(stop.status, stop.place, stop.question.kind, stop.context)
   }
+}
+
+// Whether a question waits, or a block is undecided, only while some other question is open.
+pub spec fn Route.is_never_stuck(self) -> Bool {
+  opaque
+
+  waits_only_for_earlier(@stops) and (@gaps.is_empty() or not all_stand(@stops))
+}
+
+spec fn waits_only_for_earlier(stops: [Stop]) -> Bool {
+  every at, stop in stops { stop.context is not none or not all_stand(stops[..at]) }
+}
+
+spec fn all_stand(stops: [Stop]) -> Bool {
+  every stop in stops { stop.status is :stands(_) }
 }
 
 // Whether these are the questions that a cursor reaches, given the values that stand at them.
