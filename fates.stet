@@ -14,13 +14,53 @@ pub type Fate =
   | dormant     // It has an answer, but the route doesn't go there.
 
 pub fn of(form: Form, memory: Memory, route: Route) -> Map<Place, Fate> {
-  var fates = Map.of(route.stops, stop => (stop.place, fate_on_route(memory, stop)))
-  for place in memory.places() {
+  claim every place: Place { result.get(place) == fate_at(form, memory, route, place) }
+
+  var fates = Map<Place, Fate>()
+  for at, stop in route.stops {
+    invariant every place: Place {
+      fates.get(place)
+        == if route.stops[..at].first_where(each => each.place == place) is some(first) {
+          some(fate_on_route(memory, first))
+        } else {
+          none
+        }
+    }
+
+    _ = fates.get_or_insert(stop.place, fate_on_route(memory, stop))
+  }
+
+  places = memory.places()
+  for at, place in places {
+    invariant every other: Place {
+      fates.get(other)
+        == if route.stop(other) is not none or places[..at].has(other) {
+          fate_at(form, memory, route, other)
+        } else {
+          none
+        }
+    }
+
     if fates.has(place) { continue }
     fates[place] = if route.gaps.any(gap => gap.covers(form, place)) { :on_hold } else { :dormant }
   }
 
   fates
+}
+
+// The fate of a place, or none if it's off the route and has never been answered.
+pub spec fn fate_at(form: Form, memory: Memory, route: Route, place: Place) -> Fate? {
+  stop = route.stop(place) else {
+    if not memory.has(place) { return none }
+    return if route.gaps.any(gap => gap.covers(form, place)) { :on_hold } else { :dormant }
+  }
+
+  match stop.status {
+    :stands(_) => :stands
+    :needs_confirming(_) => :needs_confirming
+    :waiting if memory.at(place).any(answer => stop.question.kind.accepts(answer.value)) => :on_hold
+    :waiting | :unanswered => :unanswered
+  }
 }
 
 fn fate_on_route(memory: Memory, stop: Stop) -> Fate {
@@ -50,10 +90,24 @@ pub data Preview {
 pub data Snapshot { memory: read Memory, route: read Route }
 
 pub fn compare(form: Form, before: Snapshot, after: Snapshot, changed: Place) -> Preview {
+  claim result.next == after.route.next()?.place and result.is_route_known == after.route.is_known()
+  claim every place: Place {
+    result.tells_of(place, news_of(form, before, after, changed, place))
+  }
+
   old_fates = of(form, before.memory, before.route)
+  new_fates = of(form, after.memory, after.route)
   swapped = with_new_context(before.route, after.route)
   var preview = Preview { next: after.route.next()?.place, is_route_known: after.route.is_known() }
-  for place, fate in of(form, after.memory, after.route) {
+  for place, fate in new_fates {
+    invariant preview.next == after.route.next()?.place
+      and preview.is_route_known == after.route.is_known()
+    invariant every other: Place {
+      _rest.has(other) or preview.tells_of(other, news_of(form, before, after, changed, other))
+    }
+
+    invariant every other: Place { not _rest.has(other) or preview.tells_of(other, none) }
+
     old_fate = old_fates.get(place)
     is_news = old_fate != fate or (fate == :stands and swapped.has(place))
     if place == changed or not is_news { continue }
@@ -71,13 +125,70 @@ pub fn compare(form: Form, before: Snapshot, after: Snapshot, changed: Place) ->
 
 // Returns the places that are on both routes, but in different contexts.
 fn with_new_context(before: Route, after: Route) -> Set<Place> {
-  positions = Map.of_pairs(List.filled_by(before.stops.size, at => (before.stops[at].place, at)))
+  claim every place: Place { result.has(place) == has_new_context(before, after, place) }
+
+  old_positions = positions_on(before)
+  new_positions = positions_on(after)
   var places = Set<Place>()
-  for stop in after.stops {
-    if positions.get(stop.place) is some(at) and before.stops[at].context != stop.context {
-      places.add(stop.place)
+  for place, at in new_positions {
+    invariant every other: Place {
+      places.has(other) == (not _rest.has(other) and has_new_context(before, after, other))
+    }
+
+    if old_positions.get(place) is some(was)
+        and before.stops[was].context != after.stops[at].context {
+      places.add(place)
     }
   }
 
   places
+}
+
+fn positions_on(route: Route) -> Map<Place, Int> {
+  claim every place: Place {
+    result.get(place) == route.stops.find_where(stop => stop.place == place)
+  }
+
+  var positions = Map<Place, Int>()
+  for at, stop in route.stops {
+    invariant every place: Place {
+      positions.get(place) == route.stops[..at].find_where(each => each.place == place)
+    }
+
+    _ = positions.get_or_insert(stop.place, at)
+  }
+
+  positions
+}
+
+// The rest is only for claims.
+
+// The fate that a preview has to report for a place, or none if it mustn't list it.
+pub spec fn news_of(
+  form: Form,
+  before: Snapshot,
+  after: Snapshot,
+  changed: Place,
+  place: Place,
+) -> Fate? {
+  was = fate_at(form, before.memory, before.route, place)
+  fate = try fate_at(form, after.memory, after.route, place)
+  if place == changed or (was == :dormant and fate == :on_hold) { return none }
+  if fate == :stands and has_new_context(before.route, after.route, place) { return fate }
+  if fate == was { none } else { fate }
+}
+
+// Whether a place is in the list for this fate, and in no other.
+pub spec fn Preview.tells_of(self, place: Place, fate: Fate?) -> Bool {
+  @restored.has(place) == (fate == :stands)
+    and @to_confirm.has(place) == (fate == :needs_confirming)
+    and @to_answer.has(place) == (fate == :unanswered)
+    and @on_hold.has(place) == (fate == :on_hold)
+    and @dormant.has(place) == (fate == :dormant)
+}
+
+spec fn has_new_context(before: Route, after: Route, place: Place) -> Bool {
+  before.stop(place) is some(was)
+    and after.stop(place) is some(stop)
+    and was.context != stop.context
 }

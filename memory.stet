@@ -31,7 +31,14 @@ pub fn Memory.new() -> Memory {
   Memory { answers: Map() }
 }
 
-internal fn Memory.places(self) -> List<Place> { @answers.keys() }
+internal fn Memory.places(self) -> List<Place> {
+  claim every place: Place { result.has(place) == @has(place) }
+
+  @answers.keys()
+}
+
+// Whether a place has ever been answered.
+internal spec fn Memory.has(self, place: Place) -> Bool { @answers.has(place) }
 
 // Returns the answers that were given at a place, in the order that their contexts first came up.
 internal fn Memory.at(self, place: Place) -> [Answer] {

@@ -2,7 +2,7 @@
 
 import json
 import ./memory
-import ./retrace { Interview, Memory, Place, Value }
+import ./retrace { Interview, Memory, Place, Preview, Value, foretells }
 
 // Changing an answer and changing it straight back is always allowed, and leaves no trace.
 pub fn change_and_change_back(edit interview: Interview, place: Place, value: Value) {
@@ -19,6 +19,34 @@ pub fn change_and_change_back(edit interview: Interview, place: Place, value: Va
 
   interview.answer(place, value) catch _ { return }
   interview.answer(place, original)
+}
+
+// A preview says what the answer then does.
+pub fn preview_and_answer(edit interview: Interview, place: Place, value: Value) -> Preview {
+  claim succeeds == (old interview).takes(place, value)
+  claim if succeeds { foretells(result, old interview, interview, place) }
+
+  // No other answer stops counting, starts counting or is swapped without a warning.
+  claim if succeeds {
+    every other: Place {
+      other == place
+        or interview.value(other) == (old interview).value(other)
+        or not result.tells_of(other, none)
+    }
+  }
+
+  // An answer that goes on counting in the same context is never listed.
+  claim if succeeds {
+    every other: Place {
+      interview.value(other) is none
+        or interview.stop(other) != (old interview).stop(other)
+        or result.tells_of(other, none)
+    }
+  }
+
+  preview = interview.preview(place, value)
+  interview.answer(place, value)
+  preview
 }
 
 // What's saved reads back as it was.

@@ -110,7 +110,19 @@ pub fn Interview.is_route_known(self) -> Bool { @route.is_known() }
 
 // Returns the fate of each place on the route, in order, and then of each other one that has ever
 // been answered.
-pub fn Interview.fates(self) -> Map<Place, Fate> { fates.of(@form, @memory, @route) }
+pub fn Interview.fates(self) -> Map<Place, Fate> {
+  claim every place: Place {
+    result.get(place) == fates.fate_at(@form, @memory, @route, place)
+  }
+
+  // No answer is lost sight of, and it's said to stand only if it counts.
+  claim every place: Place { @stored(place).is_empty() or result.has(place) }
+  claim every place: Place {
+    (result.get(place) == :stands) == (@value(place) is not none)
+  }
+
+  fates.of(@form, @memory, @route)
+}
 
 // Returns all the answers that are stored for a place, each with the context that it was given in.
 pub fn Interview.stored(self, place: Place) -> [Answer] {
@@ -129,11 +141,7 @@ pub fn Interview.next(self) -> read Stop? {
 
 // Answers any question on the route that isn't waiting, or changes its answer.
 pub fn Interview.answer(edit self, place: Place, value: Value) fails Refusal {
-  claim succeeds
-    == ((old self).stop(place) is some(stop)
-      and stop.context is not none
-      and stop.question.kind.normalize(value) is not none)
-
+  claim succeeds == (old self).takes(place, value)
   claim if fails { identical(self, old self) }
   claim identical(@form, old @form)
 
@@ -173,12 +181,20 @@ pub fn Interview.answer(edit self, place: Place, value: Value) fails Refusal {
 
 // Says what `answer` would do, without doing it. To preview a confirmation, pass the offered value.
 pub fn Interview.preview(self, place: Place, value: Value) -> Preview fails Refusal {
+  claim succeeds == @takes(place, value)
+  claim if succeeds { foretells(result, self, @after_answer(place, value), place) }
+
+  changed = @after_answer(place, value)
+  fates.compare(@form, @snapshot(), changed.snapshot(), place)
+}
+
+fn Interview.after_answer(self, place: Place, value: Value) -> Interview fails Refusal {
   var changed = copy self
   changed.answer(place, value)
-  before = fates.Snapshot { memory: @memory, route: @route }
-  after = fates.Snapshot { memory: changed.memory, route: changed.route }
-  fates.compare(@form, before, after, place)
+  changed
 }
+
+fn Interview.snapshot(self) -> fates.Snapshot { fates.Snapshot { memory: @memory, route: @route } }
 
 // Accepts the answer that's offered at a place. It stays stored under its old context too.
 pub fn Interview.confirm(edit self, place: Place) fails Refusal {
@@ -236,4 +252,30 @@ pub fn Interview.submit(self) -> List<Fact> fails Incomplete {
   }
 
   facts
+}
+
+// The rest is only for claims.
+
+// Whether this is a possible answer to a question that's on the route and isn't waiting.
+internal spec fn Interview.takes(self, place: Place, value: Value) -> Bool {
+  @stop(place) is some(stop)
+    and stop.context is not none
+    and stop.question.kind.normalize(value) is not none
+}
+
+// Whether a preview says exactly how two states of an interview differ, apart from at one place.
+internal spec fn foretells(
+  preview: Preview,
+  before: Interview,
+  after: Interview,
+  changed: Place,
+) -> Bool {
+  preview.next == after.next()?.place
+    and preview.is_route_known == after.is_route_known()
+    and every place: Place {
+      preview.tells_of(
+        place,
+        fates.news_of(before.form, before.snapshot(), after.snapshot(), changed, place),
+      )
+    }
 }
