@@ -57,7 +57,15 @@ pub spec fn Cursor.can_ask(self) -> Bool {
   if @slot is some(slot) { slot.context is not none } else { true }
 }
 
+// Whether the question that it's at, if any, is one of this form's.
+pub spec fn Cursor.is_on(self, form: Form) -> Bool {
+  if @slot is some(slot) {
+    form.asks(slot.question) and slot.place.question == slot.question.id
+  }
+}
+
 pub fn Cursor.start(form: Form) -> Cursor {
+  claim result.is_on(form)
   claim result.is_clear() and result.can_ask()
 
   var cursor = Cursor {}
@@ -67,6 +75,8 @@ pub fn Cursor.start(form: Form) -> Cursor {
 
 // Moves on to the next question. `value` is the answer that stands at this one, if any does.
 pub fn Cursor.after(take self, form: Form, value: Value?) -> Cursor {
+  claim result.is_on(form)
+
   // Only a question with no standing answer can make a later one wait, or leave a gap.
   claim if (old self).is_clear() and value is not none { result.is_clear() and result.can_ask() }
 
@@ -100,6 +110,7 @@ fn Cursor.edit_found(edit self, id: Str, change: fn(edit Found)) {
 
 fn Cursor.seek_question(edit self, form: Form) {
   proved require @slot is none
+  claim @is_on(form)
   claim if (old self).is_clear() { @is_clear() and @can_ask() }
 
   loop {

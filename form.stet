@@ -59,6 +59,7 @@ pub type Opening = when(Condition) | for_each(Text, Kind) | times(Text) | while_
 pub type Instruction = ask(Frozen<Question>) | block(Block)
 
 pub type Form { instructions: List<Instruction>, positions: Map<Text, Size> }
+  claim are_nested(@instructions, 0) and are_listed(@instructions, @positions)
 
 pub fn Form.new(steps: [Step]) -> Form fails FormError {
   var builder = Builder {}
@@ -81,7 +82,11 @@ type Builder {
 }
 
 fn Builder.add_steps(edit self, steps: [Step]) {
+  claim if succeeds { @continues(old self) }
+
   for step in steps {
+    invariant @continues(old self)
+
     match step {
       :ask(question) => @add_question(question)
       :when(condition, body) => @add_branch(condition, body)
@@ -97,6 +102,8 @@ fn Builder.add_steps(edit self, steps: [Step]) {
 }
 
 fn Builder.add_question(edit self, question: Question) {
+  claim if succeeds { @continues(old self) }
+
   if @kinds.has(question.id) { fail FormError.repeated_id(question.id) }
   if not is_answerable(question.kind) { fail FormError.unanswerable(question.id) }
   if question.kind is (:one_of(options) | :many_of(options)) and not are_distinct(options) {
@@ -110,16 +117,22 @@ fn Builder.add_question(edit self, question: Question) {
 }
 
 fn Builder.add_branch(edit self, condition: Condition, body: [Step]) {
+  claim if succeeds { @continues(old self) }
+
   _ = @add_block(:when(@checked(condition)), body)
 }
 
 fn Builder.add_for_each(edit self, id: Str, body: [Step]) {
+  claim if succeeds { @continues(old self) }
+
   kind = @driver_kind(id)
   if kind is not (:list | :many_of(_)) { fail FormError.cannot_drive_section(id) }
   @end_section(@add_block(:for_each(id, kind), body))
 }
 
 fn Builder.add_times(edit self, id: Str, body: [Step]) {
+  claim if succeeds { @continues(old self) }
+
   is_count = @driver_kind(id) is :number(low, _) and low >= 0
   if not is_count { fail FormError.cannot_drive_section(id) }
   @end_section(@add_block(:times(id), body))
@@ -127,6 +140,8 @@ fn Builder.add_times(edit self, id: Str, body: [Step]) {
 
 // The question has to be inside the section, or one yes would keep it going forever.
 fn Builder.add_while_yes(edit self, id: Str, body: [Step]) {
+  claim if succeeds { @continues(old self) }
+
   start = @add_block(:while_yes(id), body)
   is_inside = @positions.get(id) is some(position) and position > start
   if not is_inside or @driver_kind(id) != :yes_no { fail FormError.cannot_drive_section(id) }
@@ -135,6 +150,8 @@ fn Builder.add_while_yes(edit self, id: Str, body: [Step]) {
 
 // Returns the block's position.
 fn Builder.add_block(edit self, opening: Opening, body: [Step]) -> Size {
+  claim if succeeds { @continues(old self) }
+
   start = @instructions.size
   @instructions.push(:block(Block { opening, end: start }))
   @add_steps(body)
@@ -192,4 +209,67 @@ fn is_answerable(kind: Kind) -> Bool {
     :one_of(options) => not options.is_empty()
     :yes_no | :text | :many_of(_) | :list => true
   }
+}
+
+// The rest is only for claims.
+
+// Whether this is the one question that has its id.
+internal spec fn Form.asks(self, question: Frozen<Question>) -> Bool {
+  @positions.get(question.id) is some(at)
+    and @instructions.get(at) is :ask(asked)
+    and asked == question
+}
+
+// A value that fits this kind, if any does.
+internal spec fn example(kind: Kind) -> Value {
+  match kind {
+    :yes_no => :yes_no(true)
+    :number(low, _) => :number(low)
+    :text => :text("")
+    :one_of(options) => :text(options.first() else "")
+    :many_of(_) | :list => :items([])
+  }
+}
+
+// The position after an instruction and its body.
+spec fn end_of(instructions: [Instruction], at: Int) -> Int {
+  if instructions.get(at) is :block(block) { block.end } else { at + 1 }
+}
+
+// Whether each block from this position on ends after all that's inside it.
+spec fn are_nested(instructions: [Instruction], first: Int) -> Bool {
+  every outer in first..instructions.size {
+    outer < end_of(instructions, outer) <= instructions.size
+      and every inner in outer..end_of(instructions, outer) {
+        end_of(instructions, inner) <= end_of(instructions, outer)
+      }
+  }
+}
+
+// Whether each question can be found by its id, can be answered, and follows all that it depends
+// on.
+spec fn are_listed(instructions: [Instruction], positions: Map<Text, Size>) -> Bool {
+  every at, instruction in instructions {
+    if instruction is :ask(question) {
+      positions.get(question.id) == at
+        and is_answerable(question.kind)
+        and every id in question.depends_on { positions.get(id) is some(earlier) and earlier < at }
+    }
+  }
+}
+
+spec fn Builder.is_sound(self) -> Bool {
+  are_listed(@instructions, @positions)
+    and (every id: Text { @kinds.has(id) == @positions.has(id) })
+    and every _, at in @positions { at < @instructions.size }
+}
+
+// Whether whole steps have been added, and nothing else.
+spec fn Builder.continues(self, earlier: Builder) -> Bool {
+  earlier.instructions.size <= @instructions.size
+    and (every at, instruction in earlier.instructions {
+      identical(@instructions[at], instruction)
+    })
+    and are_nested(@instructions, earlier.instructions.size)
+    and (@is_sound() or not earlier.is_sound())
 }

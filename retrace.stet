@@ -66,7 +66,7 @@ Incomplete is Shown {
 pub type Interview { form: Form, pub readonly memory: Memory, route: route.Route }
   claim @route == route.retrace(@form, @memory)
   claim @route.is_justified_by(@memory) and @route.follows(@form)
-  claim @route.is_never_stuck()
+  claim @route.is_never_stuck() and @route.is_on(@form)
 
 pub fn Interview.new(take form: Form) -> Interview {
   claim every place: Place { result.stored(place).is_empty() }
@@ -135,6 +135,13 @@ pub fn Interview.stored(self, place: Place) -> [Answer] {
 pub fn Interview.next(self) -> read Stop? {
   claim result == @stops().first_where(stop => stop.status is not :stands(_))
   claim if result is some(stop) { stop.status is (:unanswered | :needs_confirming(_)) }
+
+  // Some value fits it, and `answer` takes any that does.
+  claim if result is some(stop) {
+    stop.question.kind.accepts(form.example(stop.question.kind)) and every value: Value {
+      not stop.question.kind.accepts(value) or @takes(stop.place, value)
+    }
+  }
 
   @route.next()
 }

@@ -15,7 +15,7 @@ pub data Route { stops: List<Stop>, gaps: List<Gap> }
 pub fn retrace(form: Form, memory: Memory) -> Route {
   claim result.is_justified_by(memory)
   claim result.follows(form)
-  claim result.is_never_stuck()
+  claim result.is_never_stuck() and result.is_on(form)
 
   var stops = List<Stop>(), cursor = Cursor.start(form)
   while cursor.slot is some(slot) {
@@ -26,6 +26,7 @@ pub fn retrace(form: Form, memory: Memory) -> Route {
     invariant identical(replayed(form, stops), some(cursor))
     invariant if all_stand(stops) { cursor.is_clear() and cursor.can_ask() }
     invariant waits_only_for_earlier(stops)
+    invariant cursor.is_on(form) and every stop in stops { stop.is_on(form) }
 
     status = memory.status(slot.place, slot.question.kind, slot.context)
     stops.push(Stop { question: slot.question, place: slot.place, context: slot.context, status })
@@ -53,6 +54,17 @@ pub spec fn Route.is_justified_by(self, memory: Memory) -> Bool {
   every stop in @stops {
     memory.justifies(stop.status, stop.place, stop.question.kind, stop.context)
   }
+}
+
+// Whether each stop has the form's question for its place.
+pub spec fn Route.is_on(self, form: Form) -> Bool {
+  opaque
+
+  every stop in @stops { stop.is_on(form) }
+}
+
+spec fn Stop.is_on(self, form: Form) -> Bool {
+  form.asks(@question) and @place.question == @question.id
 }
 
 // Whether a question waits, or a block is undecided, only while some other question is open.
