@@ -1,6 +1,8 @@
 // Follows a form's routing, one question at a time. A cursor never sees the stored answers. It's
 // only told the values that stand, so nothing else can steer the route or get into a context.
 
+part cursor_lemmas
+
 import ./form { Block, Condition, Form, Question }
 import ./memory { Context }
 import ./values { Fact, Kind, Place, Value }
@@ -47,25 +49,8 @@ type Settled { fact: Fact, basis: List<Size> }
 // where the questions after each of those sections look.
 type Found { answers: List<Size> = [], is_unsettled: Bool = false }
 
-// Whether nothing so far is unsettled or undecided.
-pub spec fn Cursor.is_clear(self) -> Bool {
-  @gaps.is_empty() and every _, found in @found { not found.is_unsettled }
-}
-
-// Whether the question that it's at, if any, can be asked.
-pub spec fn Cursor.can_ask(self) -> Bool {
-  if @slot is some(slot) { slot.context is not none } else { true }
-}
-
-// Whether the question that it's at, if any, is one of this form's.
-pub spec fn Cursor.is_on(self, form: Form) -> Bool {
-  if @slot is some(slot) {
-    form.asks(slot.question) and slot.place.question == slot.question.id
-  }
-}
-
 pub fn Cursor.start(form: Form) -> Cursor {
-  claim result.is_on(form)
+  claim result.is_on(form) and result.is_placed(form)
   claim result.is_clear() and result.can_ask()
 
   var cursor = Cursor {}
@@ -76,6 +61,7 @@ pub fn Cursor.start(form: Form) -> Cursor {
 // Moves on to the next question. `value` is the answer that stands at this one, if any does.
 pub fn Cursor.after(take self, form: Form, value: Value?) -> Cursor {
   claim result.is_on(form)
+  claim if (old self).is_placed(form) { result.is_placed(form) }
 
   // Only a question with no standing answer can make a later one wait, or leave a gap.
   claim if (old self).is_clear() and value is not none { result.is_clear() and result.can_ask() }
@@ -111,10 +97,13 @@ fn Cursor.edit_found(edit self, id: Str, change: fn(edit Found)) {
 fn Cursor.seek_question(edit self, form: Form) {
   proved require @slot is none
   claim @is_on(form)
+  claim if (old self).is_inside(form, old @position) { @is_placed(form) }
   claim if (old self).is_clear() { @is_clear() and @can_ask() }
 
   loop {
-    invariant @slot is none and if (old self).is_clear() { @is_clear() } else { true }
+    invariant @slot is none
+    invariant if (old self).is_clear() { @is_clear() }
+    invariant if (old self).is_inside(form, old @position) { @is_inside(form, @position) }
 
     if @sections.last()?.end == @position {
       @end_round(form)
@@ -133,6 +122,8 @@ fn Cursor.seek_question(edit self, form: Form) {
 }
 
 fn Cursor.enter(edit self, form: Form, block: Block) {
+  proved require form.instruction(@position) is :block(here) and identical(here, block)
+  claim if (old self).is_strictly_inside(form, old @position) { @is_inside(form, @position) }
   claim if (old self).is_clear() { @is_clear() }
 
   plan: Plan = match block.opening {
@@ -180,6 +171,8 @@ fn Cursor.begin_round(edit self, take section: Section) {
 }
 
 fn Cursor.end_round(edit self, form: Form) {
+  proved require @sections.last()?.end == @position
+  claim if (old self).is_inside(form, old @position) { @is_inside(form, @position) }
   claim if (old self).is_clear() { @is_clear() }
 
   // This is read while the round is still open, so as to get its own answer.
@@ -199,6 +192,8 @@ fn Cursor.end_round(edit self, form: Form) {
 
 // Skips a block that the route may yet go through. Whatever refers to its questions has to wait.
 fn Cursor.leave_gap(edit self, form: Form, start: Size, end: Size, known_rounds: Size = 0) {
+  claim @position == end
+
   @gaps.push(Gap { start, end, rounds: @rounds, known_rounds })
   for position in start..end {
     if form.instruction(position) is :ask(question) {

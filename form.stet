@@ -220,6 +220,25 @@ internal spec fn Form.asks(self, question: Frozen<Question>) -> Bool {
     and asked == question
 }
 
+// The end of the repeated section that starts at a position, or 0 if none does.
+internal spec fn Form.section_end(self, start: Int) -> Int {
+  if @instructions.get(start) is :block(block) and block.opening is not :when(_) {
+    block.end
+  } else {
+    0
+  }
+}
+
+// The number of repeated sections that are around both of two positions.
+internal spec fn Form.sections_around(self, earlier: Int, later: Int) -> Int {
+  range_list(0, earlier).count(start => @section_end(start) > later)
+}
+
+// The number of repeated sections that two questions are both in.
+internal spec fn Form.shared_sections(self, earlier: Text, later: Text) -> Int {
+  @sections_around(@positions.get(earlier) else 0, @positions.get(later) else 0)
+}
+
 // A value that fits this kind, if any does.
 internal spec fn example(kind: Kind) -> Value {
   match kind {
