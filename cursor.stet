@@ -50,7 +50,11 @@ type Settled { fact: Fact, basis: List<Size> }
 type Found { answers: List<Size> = [], is_unsettled: Bool = false }
 
 pub fn Cursor.start(form: Form) -> Cursor {
-  claim result.is_on(form) and result.is_placed(form)
+  claim result.is_on(form) and result.is_placed(form) and result.is_informed(form)
+  claim every key: Place {
+    every fact: Fact { not result.knows(key, fact) }
+  }
+
   claim result.is_clear() and result.can_ask()
 
   var cursor = Cursor {}
@@ -62,6 +66,12 @@ pub fn Cursor.start(form: Form) -> Cursor {
 pub fn Cursor.after(take self, form: Form, value: Value?) -> Cursor {
   claim result.is_on(form)
   claim if (old self).is_placed(form) { result.is_placed(form) }
+  claim if (old self).is_placed(form)
+      and (old self).is_on(form)
+      and (old self).is_informed(form)
+      and old @slot is some(slot) {
+    result.is_informed(form) and result.has_learned(old self, slot, value)
+  }
 
   // Only a question with no standing answer can make a later one wait, or leave a gap.
   claim if (old self).is_clear() and value is not none { result.is_clear() and result.can_ask() }
@@ -74,21 +84,34 @@ pub fn Cursor.after(take self, form: Form, value: Value?) -> Cursor {
 }
 
 fn Cursor.record(edit self, form: Form, slot: Slot, value: Value?) {
+  claim if (old self).is_sound()
+      and (old self).gives_context(form, slot.question, slot.context)
+      and slot.place.question == slot.question.id
+      and slot.place.rounds == old @rounds {
+    @is_sound() and @has_learned(old self, slot, value)
+  }
+
   claim if (old self).is_clear() and value is not none { @is_clear() }
 
   if value is some(standing) and @basis_of(form, slot.question) is some(basis) {
     index = @settled.size
     @settled.push(Settled { fact: Fact { place: slot.place, value: standing }, basis })
-    @edit_found(slot.question.id, found => found.answers.push(index))
+    @note(slot.question.id, index)
   } else {
-    @edit_found(slot.question.id, found => found.is_unsettled = true)
+    @note(slot.question.id, none)
   }
 }
 
-fn Cursor.edit_found(edit self, id: Str, change: fn(edit Found)) {
-  for depth in 0..=@rounds.size {
+// Lists a question's answer wherever later questions look for it, or else that it's unsettled.
+fn Cursor.note(edit self, id: Text, answer: Size?) {
+  claim @has_noted(old self, id, answer, @rounds.size + 1)
+
+  for depth in 0..@rounds.size + 1 {
+    invariant @has_noted(old self, id, answer, depth)
+
     key = Place { question: id, rounds: copy @rounds[..depth] }
-    change(edit @found.get_or_insert(key, Found {}))
+    edit found = @found.get_or_insert(key, Found {})
+    if answer is some(index) { found.answers.push(index) } else { found.is_unsettled = true }
   }
 }
 
@@ -96,12 +119,13 @@ fn Cursor.edit_found(edit self, id: Str, change: fn(edit Found)) {
 
 fn Cursor.seek_question(edit self, form: Form) {
   proved require @slot is none
-  claim @is_on(form)
+  claim @is_on(form) and @has_only_moved(old self)
+  claim if (old self).is_sound() { @is_informed(form) }
   claim if (old self).is_inside(form, old @position) { @is_placed(form) }
   claim if (old self).is_clear() { @is_clear() and @can_ask() }
 
   loop {
-    invariant @slot is none
+    invariant @slot is none and @has_only_moved(old self)
     invariant if (old self).is_clear() { @is_clear() }
     invariant if (old self).is_inside(form, old @position) { @is_inside(form, @position) }
 
@@ -123,6 +147,7 @@ fn Cursor.seek_question(edit self, form: Form) {
 
 fn Cursor.enter(edit self, form: Form, block: Block) {
   proved require form.instruction(@position) is :block(here) and identical(here, block)
+  claim @has_only_moved(old self)
   claim if (old self).is_strictly_inside(form, old @position) { @is_inside(form, @position) }
   claim if (old self).is_clear() { @is_clear() }
 
@@ -172,6 +197,7 @@ fn Cursor.begin_round(edit self, take section: Section) {
 
 fn Cursor.end_round(edit self, form: Form) {
   proved require @sections.last()?.end == @position
+  claim @has_only_moved(old self)
   claim if (old self).is_inside(form, old @position) { @is_inside(form, @position) }
   claim if (old self).is_clear() { @is_clear() }
 
@@ -192,13 +218,13 @@ fn Cursor.end_round(edit self, form: Form) {
 
 // Skips a block that the route may yet go through. Whatever refers to its questions has to wait.
 fn Cursor.leave_gap(edit self, form: Form, start: Size, end: Size, known_rounds: Size = 0) {
-  claim @position == end
+  claim @position == end and @has_only_moved(old self)
 
   @gaps.push(Gap { start, end, rounds: @rounds, known_rounds })
   for position in start..end {
-    if form.instruction(position) is :ask(question) {
-      @edit_found(question.id, found => found.is_unsettled = true)
-    }
+    invariant @has_only_moved(old self)
+
+    if form.instruction(position) is :ask(question) { @note(question.id, none) }
   }
 
   @position = end
@@ -210,6 +236,11 @@ fn Cursor.leave_gap(edit self, form: Form, start: Size, end: Size, known_rounds:
 // it shares with the position, and from every round of its other sections. A question that the
 // route skipped has no answers, and is settled.
 fn Cursor.answers_to(self, form: Form, id: Str) -> List<Size>? {
+  claim (result is none) == @is_unsettled(@key_for(form, id))
+  claim if result is some(answers) {
+    every index: Size { answers.has(index) == @lists(@key_for(form, id), index) }
+  }
+
   position = form.find(id) else panic("a form only refers to its own questions")
   depth = @sections.count(section => section.start < position)
   found = @found.get(Place { question: id, rounds: @rounds[..depth] }) else return []
@@ -218,6 +249,8 @@ fn Cursor.answers_to(self, form: Form, id: Str) -> List<Size>? {
 
 // A context is sorted, so that reordering the items of a section doesn't change it.
 fn Cursor.context_of(self, form: Form, question: Question) -> Context? {
+  claim if @is_sound() { @gives_context(form, question, result) }
+
   var facts = @facts(try @basis_of(form, question))
   facts.sort_with((a, b) => a.place < b.place)
   facts
@@ -226,10 +259,36 @@ fn Cursor.context_of(self, form: Form, question: Question) -> Context? {
 // Returns the answers that a question depends on, directly or through others.
 fn Cursor.basis_of(self, form: Form, question: Question) -> List<Size>? {
   claim if @is_clear() { result is not none }
+  claim (result is none) == any id in question.depends_on { @is_unsettled(@key_for(form, id)) }
+  claim if @is_sound() and result is some(indexes) {
+    every other: Size {
+      indexes.has(other) == any id in question.depends_on { @reaches(@key_for(form, id), other) }
+    }
+  }
 
   var basis = Set<Size>()
-  for id in question.depends_on {
-    for index in try @answers_to(form, id) {
+  for done, id in question.depends_on {
+    invariant every earlier in question.depends_on[..done] {
+      not @is_unsettled(@key_for(form, earlier))
+    }
+
+    invariant if @is_sound() {
+      every other: Size {
+        basis.has(other)
+          == any earlier in question.depends_on[..done] { @reaches(@key_for(form, earlier), other) }
+      }
+    }
+
+    answers = try @answers_to(form, id)
+    spec before = basis
+    for at, index in answers {
+      invariant if @is_sound() {
+        every other: Size {
+          basis.has(other)
+            == (before.has(other) or any earlier in answers[..at] { @rests_on(earlier, other) })
+        }
+      }
+
       // An answer that's already there has brought its own basis.
       if not basis.has(index) {
         basis.add(index)

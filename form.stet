@@ -1,7 +1,7 @@
 // The programmer's description of the questions and the routing between them. It's checked once,
 // and flattened into a list of instructions for a cursor to follow.
 
-import ./values { Fact, Kind, Value, are_distinct }
+import ./values { Fact, Kind, Place, Value, are_distinct }
 
 // `depends_on` has the ids of the earlier questions that give this one its meaning.
 pub data Question { id: Text, text: Text, kind: Kind, depends_on: List<Text> = [] }
@@ -234,9 +234,11 @@ internal spec fn Form.sections_around(self, earlier: Int, later: Int) -> Int {
   range_list(0, earlier).count(start => @section_end(start) > later)
 }
 
-// The number of repeated sections that two questions are both in.
-internal spec fn Form.shared_sections(self, earlier: Text, later: Text) -> Int {
-  @sections_around(@positions.get(earlier) else 0, @positions.get(later) else 0)
+// What an earlier question's id means at a place: that question, in the place's own round of each
+// section that they're both in.
+internal spec fn Form.meaning_of(self, id: Text, place: Place) -> Place {
+  depth = @sections_around(@positions.get(id) else 0, @positions.get(place.question) else 0)
+  Place { question: id, rounds: place.rounds.first_items(depth) }
 }
 
 // A value that fits this kind, if any does.

@@ -67,6 +67,7 @@ pub type Interview { form: Form, pub readonly memory: Memory, route: route.Route
   claim @route == route.retrace(@form, @memory)
   claim @route.is_justified_by(@memory) and @route.follows(@form)
   claim @route.is_never_stuck() and @route.is_on(@form)
+  claim @route.has_right_contexts(@form)
 
 pub fn Interview.new(take form: Form) -> Interview {
   claim every place: Place { result.stored(place).is_empty() }

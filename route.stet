@@ -2,10 +2,10 @@
 
 part route_lemmas
 
-import ./cursor { Cursor, Gap }
+import ./cursor { Cursor, Gap, looks_in_shared_rounds, passes_on }
 import ./form { Form, Question }
 import ./memory { Context, Memory, Status }
-import ./values { Place, Value }
+import ./values { Fact, Place, Value }
 
 // A question on the route. `context` is none exactly when its status is `waiting`.
 pub data Stop { question: Frozen<Question>, place: Place, context: Context?, status: Status }
@@ -16,6 +16,7 @@ pub fn retrace(form: Form, memory: Memory) -> Route {
   claim result.is_justified_by(memory)
   claim result.follows(form)
   claim result.is_never_stuck() and result.is_on(form)
+  claim result.has_right_contexts(form)
 
   var stops = List<Stop>(), cursor = Cursor.start(form)
   while cursor.slot is some(slot) {
@@ -27,10 +28,15 @@ pub fn retrace(form: Form, memory: Memory) -> Route {
     invariant if all_stand(stops) { cursor.is_clear() and cursor.can_ask() }
     invariant waits_only_for_earlier(stops)
     invariant cursor.is_on(form) and every stop in stops { stop.is_on(form) }
+    invariant cursor.is_placed(form) and cursor.is_informed(form) and has_met(cursor, stops)
+    invariant are_contexts_right(form, stops)
 
+    spec earlier = stops
+    spec before = cursor
     status = memory.status(slot.place, slot.question.kind, slot.context)
     stops.push(Stop { question: slot.question, place: slot.place, context: slot.context, status })
     cursor = cursor.after(form, status.value())
+    proof takes_one_step(form, earlier, stops[stops.size - 1], before, cursor)
   }
 
   Route { stops, gaps: cursor.gaps }
@@ -65,6 +71,34 @@ pub spec fn Route.is_on(self, form: Form) -> Bool {
 
 spec fn Stop.is_on(self, form: Form) -> Bool {
   form.asks(@question) and @place.question == @question.id
+}
+
+// Whether each context has just the answers that its question depends on, and their own contexts.
+pub spec fn Route.has_right_contexts(self, form: Form) -> Bool { are_contexts_right(form, @stops) }
+
+spec fn are_contexts_right(form: Form, stops: [Stop]) -> Bool {
+  opaque
+
+  every at, stop in stops { stop.has_right_context(form, stops[..at]) }
+}
+
+spec fn Stop.has_right_context(self, form: Form, earlier: [Stop]) -> Bool {
+  context = @context else return true
+  (every other in earlier { not @depends_on(form, other) or other.status is :stands(_) })
+    and every fact: Fact {
+      context.has(fact)
+        == any other in earlier { @depends_on(form, other) and other.passes_on(fact) }
+    }
+}
+
+// Whether the other question is one that this one names, and isn't in another round of its section.
+spec fn Stop.depends_on(self, form: Form, other: Stop) -> Bool {
+  @question.depends_on.has(other.place.question)
+    and other.place.is_under(form.meaning_of(other.place.question, @place))
+}
+
+spec fn Stop.passes_on(self, fact: Fact) -> Bool {
+  passes_on(@place, @context, @status.value(), fact)
 }
 
 // Whether a question waits, or a block is undecided, only while some other question is open.

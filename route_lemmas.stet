@@ -58,3 +58,37 @@ proof fn agree_up_to(
     prove is_reached(form, other.stops[..last], other.stops[last])
   }
 }
+
+// Whether a cursor knows what became of these stops, and of no others.
+spec fn has_met(cursor: Cursor, stops: [Stop]) -> Bool {
+  (every key: Place {
+    every fact: Fact {
+      cursor.knows(key, fact)
+        == any stop in stops { stop.place.is_under(key) and stop.passes_on(fact) }
+    }
+  })
+    and every key: Place {
+      every stop in stops {
+        stop.status is :stands(_) or not stop.place.is_under(key) or cursor.is_unsettled(key)
+      }
+    }
+}
+
+proof fn takes_one_step(form: Form, earlier: [Stop], stop: Stop, before: Cursor, after: Cursor) {
+  require before.is_on(form), before.is_placed(form), before.is_informed(form)
+  require has_met(before, earlier), are_contexts_right(form, earlier)
+  require before.slot is some(slot)
+    and slot.question == stop.question
+    and slot.place == stop.place
+    and slot.context == stop.context
+    and after.has_learned(before, slot, stop.status.value())
+
+  claim has_met(after, earlier + [stop])
+  claim are_contexts_right(form, earlier + [stop])
+
+  if before.slot is some(slot) and slot.context is some(context) {
+    looks_in_shared_rounds(before, form, slot, context)
+  }
+
+  prove stop.has_right_context(form, earlier)
+}

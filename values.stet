@@ -70,6 +70,12 @@ pub fn are_distinct(items: [Text]) -> Bool { Set.of(items).size == items.size }
 // outermost first.
 pub data Place { question: Text, rounds: List<Text> = [] }
 
+// Whether this is the same question as another place, in that one's rounds or somewhere inside
+// them.
+internal spec fn Place.is_under(self, outer: Place) -> Bool {
+  @question == outer.question and outer.rounds.is_prefix_of(@rounds)
+}
+
 pub Place is Ordered
 pub Place is Json
 
