@@ -136,6 +136,10 @@ fn Cursor.seek_question(edit self, form: Form) {
 
     match form.instruction(@position) else return {
       :ask(question) => {
+        proof if @is_strictly_inside(form, @position) {
+          counts_shared_sections(@sections, form, @position, @position)
+        }
+
         place = Place { question: question.id, rounds: @rounds }
         @slot = Slot { question, place, context: @context_of(form, question) }
         return

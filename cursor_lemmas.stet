@@ -55,6 +55,7 @@ pub spec fn Cursor.is_placed(self, form: Form) -> Bool {
       and form.instruction(@position) is :ask(question)
       and question == slot.question
       and slot.place.rounds == @rounds
+      and @rounds.size == form.depth_of(slot.question.id)
   }
 }
 

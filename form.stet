@@ -234,6 +234,12 @@ internal spec fn Form.sections_around(self, earlier: Int, later: Int) -> Int {
   range_list(0, earlier).count(start => @section_end(start) > later)
 }
 
+// The number of repeated sections that a question is in.
+internal spec fn Form.depth_of(self, id: Text) -> Int {
+  position = @positions.get(id) else 0
+  @sections_around(position, position)
+}
+
 // What an earlier question's id means at a place: that question, in the place's own round of each
 // section that they're both in.
 internal spec fn Form.meaning_of(self, id: Text, place: Place) -> Place {

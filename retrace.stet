@@ -84,7 +84,25 @@ pub fn Interview.resume(take form: Form, take saved: Memory) -> Interview {
 }
 
 // Returns the questions that are known to be on the route, in order.
-pub fn Interview.stops(self) -> [Stop] { @route.stops }
+pub fn Interview.stops(self) -> [Stop] {
+  // No context has an answer that's abandoned, out of date or unconfirmed.
+  claim every at, stop in result {
+    if stop.context is some(context) {
+      every fact in context { route.stands_in(result[..at], fact) }
+    }
+  } by {
+    route.context_stands(@form, @route, at)
+  }
+
+  // Nor does one lack an answer that its question depends on.
+  claim every at, stop in result {
+    every other in result[..at] { stop.takes_account_of(other) }
+  } by {
+    route.context_is_complete(@form, @route, at)
+  }
+
+  @route.stops
+}
 
 pub fn Interview.stop(self, place: Place) -> read Stop? {
   from self

@@ -70,7 +70,9 @@ pub spec fn Route.is_on(self, form: Form) -> Bool {
 }
 
 spec fn Stop.is_on(self, form: Form) -> Bool {
-  form.asks(@question) and @place.question == @question.id
+  form.asks(@question)
+    and @place.question == @question.id
+    and @place.rounds.size == form.depth_of(@question.id)
 }
 
 // Whether each context has just the answers that its question depends on, and their own contexts.
@@ -99,6 +101,22 @@ spec fn Stop.depends_on(self, form: Form, other: Stop) -> Bool {
 
 spec fn Stop.passes_on(self, fact: Fact) -> Bool {
   passes_on(@place, @context, @status.value(), fact)
+}
+
+pub spec fn stands_in(stops: [Stop], fact: Fact) -> Bool {
+  any stop in stops {
+    stop.place == fact.place and stop.status.value() == fact.value
+  }
+}
+
+// Whether this stop's context has the other's answer, if it has a context and names that question.
+// It says nothing of two that are in different rounds.
+pub spec fn Stop.takes_account_of(self, other: Stop) -> Bool {
+  if @context is some(context)
+      and @question.depends_on.has(other.question.id)
+      and other.place.is_in_line_with(@place) {
+    other.status is :stands(value) and context.has(Fact { place: other.place, value })
+  }
 }
 
 // Whether a question waits, or a block is undecided, only while some other question is open.

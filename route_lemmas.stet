@@ -92,3 +92,44 @@ proof fn takes_one_step(form: Form, earlier: [Stop], stop: Stop, before: Cursor,
 
   prove stop.has_right_context(form, earlier)
 }
+
+// All that's in a context is an answer that stands earlier on the route.
+pub proof fn context_stands(form: Form, route: Route, at: Int) {
+  require route.has_right_contexts(form), 0 <= at < route.stops.size
+  decreases at
+
+  claim if route.stops[at].context is some(context) {
+    every fact in context { stands_in(route.stops[..at], fact) }
+  }
+
+  prove route.stops[at].has_right_context(form, route.stops[..at])
+  prove every earlier in 0..at {
+    if route.stops[earlier].context is some(context) {
+      every fact in context { stands_in(route.stops[..earlier], fact) }
+    }
+  } by {
+    context_stands(form, route, earlier)
+  }
+}
+
+// A context has the answer to each question that it names, unless that's in some other round.
+pub proof fn context_is_complete(form: Form, route: Route, at: Int) {
+  require route.has_right_contexts(form), route.is_on(form)
+  require every each in route.stops { each.context is not none or each.status is :waiting }
+  require 0 <= at < route.stops.size
+
+  spec stop = route.stops[at]
+  claim every other in route.stops[..at] { stop.takes_account_of(other) }
+
+  prove stop.is_on(form) and stop.has_right_context(form, route.stops[..at])
+  prove every other in route.stops[..at] { stop.takes_account_of(other) } by {
+    prove other.is_on(form)
+    if stop.question.depends_on.has(other.question.id) and other.place.is_in_line_with(stop.place) {
+      prove form.meaning_of(other.question.id, stop.place).rounds.size <= other.place.rounds.size
+      prove stop.depends_on(form, other)
+      if other.status is :stands(value) and stop.context is not none {
+        prove other.passes_on(Fact { place: other.place, value })
+      }
+    }
+  }
+}

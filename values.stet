@@ -76,6 +76,11 @@ internal spec fn Place.is_under(self, outer: Place) -> Bool {
   @question == outer.question and outer.rounds.is_prefix_of(@rounds)
 }
 
+// Whether two places are in the same round, or one's round is inside the other's.
+internal spec fn Place.is_in_line_with(self, other: Place) -> Bool {
+  @rounds.is_prefix_of(other.rounds) or other.rounds.is_prefix_of(@rounds)
+}
+
 pub Place is Ordered
 pub Place is Json
 
