@@ -226,8 +226,6 @@ fn Cursor.leave_gap(edit self, form: Form, start: Size, end: Size, known_rounds:
 
   @gaps.push(Gap { start, end, rounds: @rounds, known_rounds })
   for position in start..end {
-    invariant @has_only_moved(old self)
-
     if form.instruction(position) is :ask(question) { @note(question.id, none) }
   }
 
@@ -272,10 +270,6 @@ fn Cursor.basis_of(self, form: Form, question: Question) -> List<Size>? {
 
   var basis = Set<Size>()
   for done, id in question.depends_on {
-    invariant every earlier in question.depends_on[..done] {
-      not @is_unsettled(@key_for(form, earlier))
-    }
-
     invariant if @is_sound() {
       every other: Size {
         basis.has(other)

@@ -70,16 +70,6 @@ proof fn counts_shared_sections(sections: [Section], form: Form, earlier: Int, l
   if earlier > 0 {
     last = earlier - 1
     counts_shared_sections(sections, form, last, later)
-    if sections.find_where(section => section.start == last) is some(at) {
-      count_differs_at(
-        sections,
-        at,
-        section => section.start < earlier,
-        section => section.start < last,
-      )
-    } else {
-      count_same(sections, section => section.start < earlier, section => section.start < last)
-    }
   }
 }
 

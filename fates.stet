@@ -17,16 +17,7 @@ pub fn of(form: Form, memory: Memory, route: Route) -> Map<Place, Fate> {
   claim every place: Place { result.get(place) == fate_at(form, memory, route, place) }
 
   var fates = Map<Place, Fate>()
-  for at, stop in route.stops {
-    invariant every place: Place {
-      fates.get(place)
-        == if route.stops[..at].first_where(each => each.place == place) is some(first) {
-          some(fate_on_route(memory, first))
-        } else {
-          none
-        }
-    }
-
+  for stop in route.stops {
     _ = fates.get_or_insert(stop.place, fate_on_route(memory, stop))
   }
 

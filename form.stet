@@ -85,8 +85,6 @@ fn Builder.add_steps(edit self, steps: [Step]) {
   claim if succeeds { @continues(old self) }
 
   for step in steps {
-    invariant @continues(old self)
-
     match step {
       :ask(question) => @add_question(question)
       :when(condition, body) => @add_branch(condition, body)

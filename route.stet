@@ -20,16 +20,12 @@ pub fn retrace(form: Form, memory: Memory) -> Route {
 
   var stops = List<Stop>(), cursor = Cursor.start(form)
   while cursor.slot is some(slot) {
-    invariant every stop in stops {
-      memory.justifies(stop.status, stop.place, stop.question.kind, stop.context)
-    }
-
     invariant identical(replayed(form, stops), some(cursor))
     invariant if all_stand(stops) { cursor.is_clear() and cursor.can_ask() }
     invariant waits_only_for_earlier(stops)
-    invariant cursor.is_on(form) and every stop in stops { stop.is_on(form) }
+
+    // Each context comes out right because the cursor knows what became of just these stops.
     invariant cursor.is_placed(form) and cursor.is_informed(form) and has_met(cursor, stops)
-    invariant are_contexts_right(form, stops)
 
     spec earlier = stops
     spec before = cursor

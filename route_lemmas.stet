@@ -102,7 +102,6 @@ pub proof fn context_stands(form: Form, route: Route, at: Int) {
     every fact in context { stands_in(route.stops[..at], fact) }
   }
 
-  prove route.stops[at].has_right_context(form, route.stops[..at])
   prove every earlier in 0..at {
     if route.stops[earlier].context is some(context) {
       every fact in context { stands_in(route.stops[..earlier], fact) }
@@ -126,10 +125,6 @@ pub proof fn context_is_complete(form: Form, route: Route, at: Int) {
     prove other.is_on(form)
     if stop.question.depends_on.has(other.question.id) and other.place.is_in_line_with(stop.place) {
       prove form.meaning_of(other.question.id, stop.place).rounds.size <= other.place.rounds.size
-      prove stop.depends_on(form, other)
-      if other.status is :stands(value) and stop.context is not none {
-        prove other.passes_on(Fact { place: other.place, value })
-      }
     }
   }
 }
