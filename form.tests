@@ -17,9 +17,15 @@ test "every question can be answered" {
   expect Form([ask("a", each(Kind.number(1, 1), :many_of([])))]) succeeds
 }
 
+test "a choice can't list an option twice" {
+  kind = each(Kind.one_of(["x", "y", "x"]), :many_of(["x", "y", "x"]))
+  expect Form([ask("a", kind)]) fails :repeated_option("a")
+}
+
 test "a condition tests only earlier questions" {
   condition = each(Condition.equals("b", :text("")), :custom(["b"], always_passes))
-  expect Form([:when(:any_of([condition]), [ask("b")])]) fails :not_earlier("b")
+  whole = each(condition, :any_of([condition]), :all_of([condition]), :none_of([condition]))
+  expect Form([:when(whole, [ask("b")])]) fails :not_earlier("b")
 }
 
 fn always_passes(_facts: [Fact]) -> Bool { true }
@@ -62,4 +68,20 @@ test "a section is driven by a question of the right kind, with one answer" {
   )
 
   expect Form(questions + [section]) fails :cannot_drive_section(_)
+}
+
+// Otherwise two of the section's rounds could have one name, and so share their answers.
+test "a question from a section that has ended can't drive another" {
+  body: List<Step> = [ask("count", :number(0, 3)), ask("items", :list), ask("more", :yes_no)]
+  ended = each(Step.times("n", body), :for_each("names", body), :while_yes("more", body))
+  earlier: List<Step> = [ask("n", :number(0, 3)), ask("names", :list), ended]
+  expect Form(earlier) succeeds
+  expect Form(earlier + [Step.times("count", [])]) fails :cannot_drive_section("count")
+  expect Form(earlier + [Step.for_each("items", [])]) fails :cannot_drive_section("items")
+}
+
+test "a question just before a while_yes can't drive it, since one yes would never end it" {
+  expect Form([ask("more", :yes_no), :while_yes("more", [ask("a")])]) fails :cannot_drive_section(
+    "more"
+  )
 }

@@ -39,12 +39,13 @@ test "an answer that needs confirming doesn't steer the route" {
   expect outline(interview) == "country=DE use=work firm=Acme invoice=Al email=a@b"
 }
 
-// Returns none if the route can't tell yet. Here, n is 2, days has Fri and Mon, "open" is
-// unanswered and "skipped" is off the route.
+// Returns none if the route can't tell yet. Here, n is 2, days has Fri and Mon, pets has Rex,
+// "open" is unanswered and "skipped" is off the route.
 fn decision(condition: Condition) -> Bool? {
   var interview = Interview(Form([
     ask("n", "", :number(0, 9)),
     ask("days", "", :many_of(["Mon", "Tue", "Fri"])),
+    ask("pets", "", :list),
     ask("open", "", :text),
     :when(:at_least("n", 9), [ask("skipped", "", :text)]),
     :either(condition, [ask("yes", "", :text)], [ask("no", "", :text)]),
@@ -52,6 +53,7 @@ fn decision(condition: Condition) -> Bool? {
 
   interview.answer(at("n"), :number(2))
   interview.answer(at("days"), :items(["Mon", "Fri"]))
+  interview.answer(at("pets"), :items(["Rex"]))
   match interview.stops().last()?.place.question {
     some("yes") => true
     some("no") => false
@@ -68,6 +70,9 @@ test decision {
   :at_least("n", 3)                           => false
   :includes("days", "Fri")                    => true
   :includes("days", "Tue")                    => false
+  :includes("pets", "Re")                     => false
+  :includes("pets", "rex")                    => false
+  :includes("pets", "Rex")                    => true
   :equals("days", :items(["Mon", "Fri"]))     => true
   :equals("skipped", :text(""))               => false
   :equals("open", :text(""))                  => none

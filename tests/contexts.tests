@@ -28,6 +28,13 @@ test "questions come in order, and nothing is submitted until all are answered" 
   expect submitted(interview) == "state=Ohio city=Salem street=Elm name=Ann"
 }
 
+test "a stop has its question as the form gave it" {
+  text = " In which of these states did you live for most of last year?\n"
+  interview = Interview(Form([ask("state", text, :one_of(["Utah", "Ohio"]))]))
+  question = try interview.next()?.question
+  expect question.text == text and question.kind == :one_of(["Utah", "Ohio"])
+}
+
 test "a form with no questions is complete" { expect Interview(Form([])).submit() == [] }
 
 test "an answer from another context doesn't count until it's confirmed" {

@@ -1,4 +1,4 @@
-import ../retrace { Form, Interview, ask, at }
+import ../retrace { Form, Interview, Step, ask, at }
 import ./helpers { outline, say, submitted }
 
 fn with_two_pets() -> Interview {
@@ -86,6 +86,31 @@ test "a section goes round while its question is answered with yes" {
 
   interview.answer(at("more", ["1"]), :yes_no(false))
   expect outline(interview) == "job[1]=cook more[1]=no best~vet"
+}
+
+test "numbered rounds go on past 9, in numerical order" {
+  round = ask("more", "", :yes_no)
+  section = each(Step.times("n", [round]), :while_yes("more", [round]))
+  var interview = Interview(Form([ask("n", "", :number(0, 120)), section]))
+  interview.answer(at("n"), :number(120))
+  for number in 1..=120 {
+    expect interview.next()?.place == at("more", ["{number}"])
+    interview.answer(at("more", ["{number}"]), :yes_no(number < 120))
+  }
+
+  expect interview.submit().size == 121
+}
+
+test "a refusal names the round as well as the question" {
+  var interview = with_two_pets()
+  interview.answer(at("pets"), :items(["Rex", "Bo"]))
+  (kind, food, gone) = (at("kind", ["Bo"]), at("food", ["Bo"]), at("kind", ["Tom"]))
+  expect interview.answer(gone, :text("cat")) fails :off_route(place) and place == gone
+  expect interview.answer(food, :text("cod")) fails :waiting(place) and place == food
+  expect interview.answer(kind, :number(1)) fails :does_not_fit(place) and place == kind
+  expect interview.confirm(gone) fails :off_route(place) and place == gone
+  expect interview.confirm(food) fails :waiting(place) and place == food
+  expect interview.confirm(kind) fails :nothing_to_confirm(place) and place == kind
 }
 
 // Were it allowed, a section would have two rounds with one name.
