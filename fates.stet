@@ -118,17 +118,22 @@ pub fn compare(form: Form, before: Snapshot, after: Snapshot, changed: Place) ->
 fn with_new_context(before: Route, after: Route) -> Set<Place> {
   claim every place: Place { result.has(place) == has_new_context(before, after, place) }
 
-  old_positions = positions_on(before)
-  new_positions = positions_on(after)
+  positions = positions_on(before)
   var places = Set<Place>()
-  for place, at in new_positions {
-    invariant every other: Place {
-      places.has(other) == (not _rest.has(other) and has_new_context(before, after, other))
+
+  // This goes backward so that, like `Route.stop`, it ends up with a place's first stop.
+  for at, stop in reverse after.stops {
+    invariant every place: Place {
+      places.has(place)
+        == (before.stop(place) is some(was)
+          and after.stops[at..].first_where(each => each.place == place) is some(first)
+          and was.context != first.context)
     }
 
-    if old_positions.get(place) is some(was)
-        and before.stops[was].context != after.stops[at].context {
-      places.add(place)
+    if positions.get(stop.place) is some(was) and before.stops[was].context != stop.context {
+      places.add(stop.place)
+    } else {
+      _ = places.swap_remove(stop.place)
     }
   }
 
