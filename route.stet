@@ -99,6 +99,7 @@ spec fn Stop.passes_on(self, fact: Fact) -> Bool {
   passes_on(@place, @context, @status.value(), fact)
 }
 
+// Whether a fact is the standing answer at one of these stops.
 pub spec fn stands_in(stops: [Stop], fact: Fact) -> Bool {
   any stop in stops {
     stop.place == fact.place and stop.status.value() == fact.value
@@ -130,11 +131,12 @@ spec fn all_stand(stops: [Stop]) -> Bool {
   every stop in stops { stop.status is :stands(_) }
 }
 
-// Whether these are the questions that a cursor reaches, given the values that stand at them.
+// Whether these are the questions and gaps that a cursor reaches, given the values that stand.
 pub spec fn Route.follows(self, form: Form) -> Bool {
   (every at in 0..@stops.size { is_reached(form, @stops[..at], @stops[at]) })
     and replayed(form, @stops) is some(cursor)
     and cursor.slot is none
+    and identical(cursor.gaps, @gaps)
 }
 
 spec fn is_reached(form: Form, earlier: [Stop], stop: Stop) -> Bool {
