@@ -46,3 +46,26 @@ test "a preview is refused if the change would be" {
   expect finished().preview(at("vat"), :text("FR1")) fails :off_route(_)
   expect finished().preview(at("plan"), :text("all")) fails :does_not_fit(_)
 }
+
+test "a preview lists an old answer that would come back on the route and have to wait" {
+  var interview = Interview(Form([
+    ask("country", "", :text),
+    ask("plan", "", :one_of(["solo", "team"]), depends_on: ["country"]),
+    :when(:equals("plan", :text("team")), [
+      ask("city", "", :text, depends_on: ["country"]),
+      ask("street", "", :text, depends_on: ["city"]),
+    ]),
+  ]))
+
+  say(edit interview, [("country", "US"), ("plan", "team"), ("city", "Salem"), ("street", "Elm")])
+  say(edit interview, [("country", "FR")])
+
+  // The branch is either ruled out or still undecided.
+  if each(true, false) { say(edit interview, [("plan", "solo")]) }
+  expect interview.preview(at("plan"), :text("team")) == Preview {
+    to_confirm: [at("city")],
+    on_hold: [at("street")],
+    next: at("city"),
+    is_route_known: true,
+  }
+}
