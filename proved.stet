@@ -35,6 +35,17 @@ pub fn preview_and_answer(edit interview: Interview, place: Place, value: Value)
     }
   }
 
+  // No work comes as a surprise. A question that's then open was open already, or is listed.
+  claim if succeeds {
+    every other: Place {
+      not is_open(interview, other)
+        or is_open(old interview, other)
+        or result.to_answer.has(other)
+        or result.to_confirm.has(other)
+        or result.on_hold.has(other)
+    }
+  }
+
   // An answer that goes on counting in the same context is never listed.
   claim if succeeds {
     every other: Place {
@@ -47,6 +58,11 @@ pub fn preview_and_answer(edit interview: Interview, place: Place, value: Value)
   preview = interview.preview(place, value)
   interview.answer(place, value)
   preview
+}
+
+// Whether a question is on the route, and still has to be answered or confirmed.
+spec fn is_open(interview: Interview, place: Place) -> Bool {
+  interview.stop(place) is not none and interview.value(place) is none
 }
 
 // What's saved reads back as it was.
