@@ -23,5 +23,5 @@
 - A question can't refer to an earlier round of its own section.
 - An answer inside an undecided branch or section is on hold, even if something else would keep it off the route or stop it from counting.
 - Confirming an answer that already stands is refused.
-- A preview lists only the places whose fate changes, or where another stored answer would stand, and never the changed place itself. A dormant answer that would go on hold isn't listed, and nor is a question that would leave the route without ever having been answered.
+- A preview lists only the places that would join the route, whose fate changes, or where another stored answer would stand, and never the changed place itself. A dormant answer that would go on hold but stay off the route isn't listed, and nor is a question that would leave the route without ever having been answered.
 - Under a revised form, answers are matched by question id and rounds. One that no longer fits its question is kept, but neither counts nor is offered, and a waiting question that has only such answers is unanswered, not on hold. Rewording a question changes nothing, so give it a new id if its meaning changes.

@@ -66,11 +66,12 @@ fn fate_on_route(memory: Memory, stop: Stop) -> Fate {
   }
 }
 
-// What a change would do to the other questions. Places whose fate stays the same aren't listed.
+// What a change would do to the other questions. A place whose fate stays the same is only listed
+// if it would join the route, or if another answer would stand there.
 pub data Preview {
   to_answer: List<Place> = [],
   to_confirm: List<Place> = [],
-  on_hold: List<Place> = [],  // This leaves out answers that are already dormant.
+  on_hold: List<Place> = [],  // This leaves out dormant answers that would stay off the route.
   dormant: List<Place> = [],
   restored: List<Place> = [],  // A stored answer would stand again, perhaps in place of another.
   next: Place?,                // This is none if the interview could be submitted.
@@ -88,7 +89,7 @@ pub fn compare(form: Form, before: Snapshot, after: Snapshot, changed: Place) ->
 
   old_fates = of(form, before.memory, before.route)
   new_fates = of(form, after.memory, after.route)
-  swapped = with_new_context(before.route, after.route)
+  reached = newly_reached(before.route, after.route)
   var preview = Preview { next: after.route.next()?.place, is_route_known: after.route.is_known() }
   for place, fate in new_fates {
     invariant preview.next == after.route.next()?.place
@@ -100,13 +101,13 @@ pub fn compare(form: Form, before: Snapshot, after: Snapshot, changed: Place) ->
     invariant every other: Place { not _rest.has(other) or preview.tells_of(other, none) }
 
     old_fate = old_fates.get(place)
-    is_news = old_fate != fate or (fate == :stands and swapped.has(place))
+    is_news = old_fate != fate or (fate is (:stands | :on_hold) and reached.has(place))
     if place == changed or not is_news { continue }
     match fate {
       :stands => preview.restored.push(place)
       :needs_confirming => preview.to_confirm.push(place)
       :unanswered => preview.to_answer.push(place)
-      :on_hold => if old_fate != :dormant { preview.on_hold.push(place) }
+      :on_hold => if old_fate != :dormant or reached.has(place) { preview.on_hold.push(place) }
       :dormant => preview.dormant.push(place)
     }
   }
@@ -114,9 +115,9 @@ pub fn compare(form: Form, before: Snapshot, after: Snapshot, changed: Place) ->
   preview
 }
 
-// Returns the places that are on both routes, but in different contexts.
-fn with_new_context(before: Route, after: Route) -> Set<Place> {
-  claim every place: Place { result.has(place) == has_new_context(before, after, place) }
+// Returns the places on the new route that the old one didn't reach, or reached in another context.
+fn newly_reached(before: Route, after: Route) -> Set<Place> {
+  claim every place: Place { result.has(place) == is_newly_reached(before, after, place) }
 
   positions = positions_on(before)
   var places = Set<Place>()
@@ -125,15 +126,14 @@ fn with_new_context(before: Route, after: Route) -> Set<Place> {
   for at, stop in reverse after.stops {
     invariant every place: Place {
       places.has(place)
-        == (before.stop(place) is some(was)
-          and after.stops[at..].first_where(each => each.place == place) is some(first)
-          and was.context != first.context)
+        == (after.stops[at..].first_where(each => each.place == place) is some(first)
+          and not (before.stop(place) is some(was) and was.context == first.context))
     }
 
-    if positions.get(stop.place) is some(was) and before.stops[was].context != stop.context {
-      places.add(stop.place)
-    } else {
+    if positions.get(stop.place) is some(was) and before.stops[was].context == stop.context {
       _ = places.swap_remove(stop.place)
+    } else {
+      places.add(stop.place)
     }
   }
 
@@ -169,9 +169,12 @@ pub spec fn news_of(
 ) -> Fate? {
   was = fate_at(form, before.memory, before.route, place)
   fate = try fate_at(form, after.memory, after.route, place)
-  if place == changed or (was == :dormant and fate == :on_hold) { return none }
-  if fate == :stands and has_new_context(before.route, after.route, place) { return fate }
-  if fate == was { none } else { fate }
+  if place == changed { return none }
+  if fate is (:stands | :on_hold) and is_newly_reached(before.route, after.route, place) {
+    return fate
+  }
+
+  if fate == was or (was == :dormant and fate == :on_hold) { none } else { fate }
 }
 
 // Whether a place is in the list for this fate, and in no other.
@@ -183,8 +186,7 @@ pub spec fn Preview.tells_of(self, place: Place, fate: Fate?) -> Bool {
     and @dormant.has(place) == (fate == :dormant)
 }
 
-spec fn has_new_context(before: Route, after: Route, place: Place) -> Bool {
-  before.stop(place) is some(was)
-    and after.stop(place) is some(stop)
-    and was.context != stop.context
+spec fn is_newly_reached(before: Route, after: Route, place: Place) -> Bool {
+  after.stop(place) is some(stop)
+    and not (before.stop(place) is some(was) and was.context == stop.context)
 }

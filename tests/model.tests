@@ -214,9 +214,11 @@ fn expected_preview(before: Model, after: Model, changed: Place) -> Preview {
   for place, fate in after.fates() {
     was = old_fates.get(place)
     is_same_context = before.visit_at(place)?.context == after.visit_at(place)?.context
+    joins_route = before.visit_at(place) is none and after.visit_at(place) is not none
     match fate {
       _ if place == changed => {}
       :stands => if was != :stands or not is_same_context { preview.restored.push(place) }
+      :on_hold if joins_route => preview.on_hold.push(place)
       _ if was == fate => {}
       :unanswered => preview.to_answer.push(place)
       :needs_confirming => preview.to_confirm.push(place)
