@@ -90,3 +90,9 @@ test "a refusal says why, and changes nothing" {
   expect interview.confirm(at("name")) fails :nothing_to_confirm(_)
   expect interview == before
 }
+
+test "a question's kind accepts the boxes in the order that they're shown, as answer does" {
+  var interview = Interview(Form([ask("days", "", :many_of(["Mon", "Fri"]))]))
+  expect (try interview.next()).question.kind.accepts(:items(["Mon", "Fri"]))
+  expect interview.answer(at("days"), :items(["Mon", "Fri"])) succeeds
+}

@@ -97,6 +97,16 @@ test "under a revised form, only the answers that still mean the same stand" {
   expect interview.fates().get(at("seats")) == :dormant
 }
 
+test "a list that's revised into a many_of keeps its answer, even if that isn't sorted" {
+  var interview = Interview(Form([ask("days", "", :list)]))
+  interview.answer(at("days"), :items(["Mon", "Fri"]))
+
+  interview = Interview.resume(Form([ask("days", "", :many_of(["Mon", "Fri"]))]), interview.memory)
+  expect outline(interview) == "days~Mon, Fri"
+  interview.confirm(at("days"))
+  expect outline(interview) == "days=Fri, Mon"
+}
+
 test "an answer to a question that was removed is dormant, even while the route is undecided" {
   revised =
     Form([ask("kind", "", :text), :when(:equals("kind", :text("x")), [ask("seats", "", :text)])])
