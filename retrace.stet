@@ -101,6 +101,12 @@ pub fn Interview.stops(self) -> [Stop] {
     route.context_is_complete(@form, @route, at)
   }
 
+  // A question is only asked from scratch if `answer` would take none of what's stored for it.
+  claim every stop in result {
+    stop.status is not :unanswered
+      or every answer in @stored(stop.place) { stop.question.kind.normalize(answer.value) is none }
+  }
+
   @route.stops
 }
 

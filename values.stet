@@ -47,6 +47,7 @@ pub fn Kind.accepts(self, value: Value) -> Bool {
 // Returns the value as it's stored, or none if it doesn't fit. The choices of a `many_of` are
 // sorted, so that ticking the same boxes in another order isn't a change.
 pub fn Kind.normalize(self, value: Value) -> Value? {
+  claim (result is not none) == @accepts(value)
   claim if result is some(stored) { @accepts(stored) }
   claim if @accepts(value) { result == value }
 
