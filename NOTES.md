@@ -24,4 +24,4 @@
 - An answer inside an undecided branch or section is on hold, even if something else would keep it off the route or stop it from counting.
 - Confirming an answer that already stands is refused.
 - A preview lists only the places that would join the route, whose fate changes, or where another stored answer would stand, and never the changed place itself. A dormant answer that would go on hold but stay off the route isn't listed, and nor is a question that would leave the route without ever having been answered.
-- Under a revised form, answers are matched by question id and rounds. One that no longer fits its question is kept, but neither counts nor is offered, and a waiting question that has only such answers is unanswered, not on hold. Rewording a question changes nothing, so give it a new id if its meaning changes.
+- Under a revised form, answers are matched by question id and rounds. One that no longer fits its question is kept, but neither counts nor is offered, and a waiting question that has only such answers is unanswered, not on hold. If a `list` becomes a `many_of`, an answer that fits but isn't sorted needs confirming, which sorts it. Rewording a question changes nothing, so give it a new id if its meaning changes.

@@ -10,7 +10,7 @@ pub data Answer { value: Value, context: Context }
 
 pub type Status =
   | stands(Value)             // It was given or confirmed in this very context, so it counts.
-  | needs_confirming(Answer)  // This is the nearest answer that was given in another context.
+  | needs_confirming(Answer)  // This is the nearest stored answer, and it doesn't count yet.
   | unanswered
   | waiting  // The question depends on one that has no standing answer, so it can't be asked yet.
 
@@ -98,12 +98,13 @@ internal proof fn storing_is_undone(
 }
 
 // An answer that doesn't fit the question's kind is ignored, since it may have been stored under
-// an earlier version of the form.
+// an earlier version of the form. One that fits but isn't sorted, as a `list` needn't be, is only
+// offered. If it stood, changing it and changing it back would sort it, and alter later contexts.
 internal fn Memory.status(self, place: Place, kind: Kind, context: Context?) -> Status {
   claim @justifies(result, place, kind, context)
 
   known = context else return :waiting
-  if @recall(place, known) is some(value) and kind.accepts(value) { return :stands(value) }
+  if @recall(place, known) is some(value) and kind.is_normal(value) { return :stands(value) }
   if nearest(@at(place), kind, known) is some(answer) { return :needs_confirming(answer) }
   :unanswered
 }
@@ -117,7 +118,7 @@ internal spec fn Memory.justifies(
   context: Context?,
 ) -> Bool {
   known = context else return status is :waiting
-  if @recall(place, known) is some(value) and kind.accepts(value) {
+  if @recall(place, known) is some(value) and kind.is_normal(value) {
     return status is :stands(standing) and standing == value
   }
 

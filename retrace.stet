@@ -231,8 +231,8 @@ fn Interview.snapshot(self) -> fates.Snapshot { fates.Snapshot { memory: @memory
 // Accepts the answer that's offered at a place. It stays stored under its old context too.
 pub fn Interview.confirm(edit self, place: Place) fails Refusal {
   claim succeeds == ((old self).stop(place) is some(stop) and stop.status is :needs_confirming(_))
-  claim if (old self).stop(place)?.status is :needs_confirming(offer) {
-    @value(place) == offer.value
+  claim if (old self).stop(place) is some(stop) and stop.status is :needs_confirming(offer) {
+    @value(place) is not none and @value(place) == stop.question.kind.normalize(offer.value)
   }
 
   claim if fails { identical(self, old self) }
@@ -244,8 +244,11 @@ pub fn Interview.confirm(edit self, place: Place) fails Refusal {
     answer.context == (old self).stop(place)?.context or @stored(place).has(answer)
   }
 
-  // The answer that was offered stays under its old context.
-  claim if (old self).stop(place)?.status is :needs_confirming(offer) { @stored(place).has(offer) }
+  // The answer that was offered stays under its old context, unless it only needed sorting.
+  claim if (old self).stop(place) is some(stop) and stop.status is :needs_confirming(offer) {
+    @stored(place).has(offer)
+      or (offer.context == stop.context and not stop.question.kind.is_normal(offer.value))
+  }
 
   stop = @route.stop(place) else fail :off_route(place)
   match stop.status {

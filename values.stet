@@ -35,21 +35,23 @@ pub fn Kind.accepts(self, value: Value) -> Bool {
     :text => value is :text(_)
     :one_of(options) => value is :text(choice) and options.has(choice)
     :many_of(options) => {
-      value is :items(items)
-        and items.is_sorted()
-        and are_distinct(items)
-        and items.all(item => options.has(item))
+      value is :items(items) and are_distinct(items) and items.all(item => options.has(item))
     }
     :list => value is :items(items) and are_distinct(items)
   }
 }
 
-// Returns the value as it's stored, or none if it doesn't fit. The choices of a `many_of` are
+// Whether a value fits, and is written as it would be stored. The choices of a `many_of` are
 // sorted, so that ticking the same boxes in another order isn't a change.
+internal fn Kind.is_normal(self, value: Value) -> Bool {
+  @accepts(value) and (self is not :many_of(_) or (value is :items(items) and items.is_sorted()))
+}
+
+// Returns the value as it's stored, or none if it doesn't fit.
 pub fn Kind.normalize(self, value: Value) -> Value? {
   claim (result is not none) == @accepts(value)
-  claim if result is some(stored) { @accepts(stored) }
-  claim if @accepts(value) { result == value }
+  claim if result is some(stored) { @is_normal(stored) }
+  claim if @is_normal(value) { result == value }
 
   // Nothing but the order of a `many_of`'s choices is ever altered.
   claim if result is some(stored) and stored != value {
@@ -59,10 +61,13 @@ pub fn Kind.normalize(self, value: Value) -> Value? {
       and is_permutation(kept, given)
   }
 
-  if @accepts(value) { return value }
+  if @is_normal(value) { return value }
   :items(items) = value else return none
-  sorted = Value.items(items.sorted())
-  if self is :many_of(_) and @accepts(sorted) { sorted } else { none }
+  sorted = items.sorted()
+  proof permutation_distinct(sorted, items, item => item)
+  prove sorted.is_sorted()
+  prove every item: Text { sorted.has(item) == items.has(item) }
+  if self is :many_of(_) and @is_normal(:items(sorted)) { :items(sorted) } else { none }
 }
 
 pub fn are_distinct(items: [Text]) -> Bool { Set.of(items).size == items.size }

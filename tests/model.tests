@@ -102,7 +102,8 @@ fn Model.visit(edit self, question: Question, path: [Round]) {
     )
   })
 
-  value = @fitting(place, question.kind).first_where(entry => entry.context == context)?.value
+  tidy = @fitting(place, question.kind).filter(e => e.value == tidied(question.kind, e.value))
+  value = tidy.first_where(entry => entry.context == context)?.value
   @visits.push(Visit { place, path, context, value, kind: question.kind })
 }
 
@@ -112,11 +113,12 @@ fn fits(kind: Kind, value: Value) -> Bool {
     :yes_no(_) => kind == :yes_no
     :number(number) => kind is :number(low, high) and low <= number <= high
     :text(text) => kind == :text or (kind is :one_of(options) and options.has(text))
-    :items(items) => {
-      kind == :list
-        or (kind is :many_of(options) and items == options.filter(o => items.has(o)).sorted())
-    }
+    :items(items) => kind == :list or (kind is :many_of(options) and items.all(i => options.has(i)))
   }
+}
+
+fn tidied(kind: Kind, value: Value) -> Value {
+  if kind is :many_of(_) and value is :items(items) { :items(items.sorted()) } else { value }
 }
 
 fn fact_of(visit: Visit) -> Fact {
@@ -281,7 +283,7 @@ fn take_turn(edit rng: Rng, steps: [Step], edit interview: Interview, edit model
   preview = interview.preview(stop.place, value)
   if is_confirming { interview.confirm(stop.place) } else { interview.answer(stop.place, value) }
 
-  if stop.question.kind is :many_of(_) and edit value is :items(items) { items.sort() }
+  value = tidied(stop.question.kind, value)
   context = model.visit_at(stop.place)?.context else panic("the question can be asked")
   after = replayed(steps, model.log + [Entry { place: stop.place, context, value }])
   expect preview == expected_preview(model, after, stop.place)
