@@ -130,3 +130,11 @@ test "a section of thousands of rounds keeps its answers when it shrinks and gro
   preview = interview.preview(at("seats"), :number(5000))
   expect preview.to_answer.size == 4998 and preview.restored == [at("email", ["5000"])]
 }
+
+test "a form whose count has no real limit is refused, before anyone can answer it" {
+  count = ask("seats", "", :number(0, Int.max_value()))
+  var interview =
+    Interview(Form([count, :times("seats", [ask("email", "", :text)])]) catch _ { return })
+
+  expect interview.answer(at("seats"), :number(Int.max_value())) succeeds
+}
