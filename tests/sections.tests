@@ -138,3 +138,33 @@ test "a form whose count has no real limit is refused, before anyone can answer 
 
   expect interview.answer(at("seats"), :number(Int.max_value())) succeeds
 }
+
+type Count = Int where it >= 0
+
+// Nests a counted section for each of `highs`, with other blocks between them. Every count is asked
+// first, so one answer can repeat the whole nest.
+fn nested_counts(highs: [Count]) -> List<Step> {
+  var counts = List<Step>(), nest: List<Step> = [ask("use", "", :text)]
+  for index, high in highs {
+    id = "count{index}"
+    counts.push(ask(id, "", :number(0, high)))
+    nest = [
+      :times(id, []),
+      :times(id, if index % 2 == 0 { nest } else { [:when(:all_of([]), nest)] }),
+    ]
+  }
+
+  counts + nest
+}
+
+test "a form is accepted just when its counts can't repeat anything over a million times" (
+  highs: List<Count>,
+) {
+  var rounds: Int? = 1
+  for high in highs { rounds = rounds?.checked_mul(max(high, 1)) }
+  if rounds is some(total) and total <= 1_000_000 {
+    expect Form(nested_counts(highs)) succeeds
+  } else {
+    expect Form(nested_counts(highs)) fails _
+  }
+}
