@@ -37,6 +37,7 @@ pub type FormError =
   | repeated_option(Text)
   | impossible_test(Text)
   | cannot_drive_section(Text)
+  | too_many_rounds(Text)
 
 FormError is Shown {
   fn text(self) -> Text {
@@ -47,6 +48,7 @@ FormError is Shown {
       :repeated_option(id) => "{id} lists an option twice"
       :impossible_test(id) => "a condition tests {id} for an answer that it can't have"
       :cannot_drive_section(id) => "{id} is of the wrong kind, or misplaced, for its section"
+      :too_many_rounds(id) => "{id}'s range, times any around it, is more than max_rounds allows"
     }
   }
 }
@@ -61,8 +63,10 @@ pub type Instruction = ask(Frozen<Question>) | block(Block)
 pub type Form { instructions: List<Instruction>, positions: Map<Text, Size> }
   claim are_nested(@instructions, 0) and are_listed(@instructions, @positions)
 
-pub fn Form.new(steps: [Step]) -> Form fails FormError {
-  var builder = Builder {}
+// A `times` lays out all of its rounds as soon as it has its count, so one long number could fill
+// the memory. `max_rounds` limits the top of its range, multiplied by those of the ones around it.
+pub fn Form.new(steps: [Step], max_rounds: Size = 1_000_000) -> Form fails FormError {
+  var builder = Builder { max_count: max_rounds }
   builder.add_steps(steps)
   Form { instructions: builder.instructions, positions: builder.positions }
 }
@@ -75,6 +79,7 @@ internal fn Form.instruction(self, position: Size) -> read Instruction? {
 internal fn Form.find(self, id: Str) -> Size? { @positions.get(id) }
 
 type Builder {
+  max_count: Int,  // This is what the `times` around the next step leave of `max_rounds`.
   instructions: List<Instruction> = [],
   positions: Map<Text, Size> = Map(),
   kinds: Map<Text, Kind> = Map(),  // The questions so far, which are all that a step may refer to.
@@ -131,9 +136,14 @@ fn Builder.add_for_each(edit self, id: Str, body: [Step]) {
 fn Builder.add_times(edit self, id: Str, body: [Step]) {
   claim if succeeds { @continues(old self) }
 
-  is_count = @driver_kind(id) is :number(low, _) and low >= 0
-  if not is_count { fail FormError.cannot_drive_section(id) }
+  :number(low, high) = @driver_kind(id) else fail FormError.cannot_drive_section(id)
+  if low < 0 { fail FormError.cannot_drive_section(id) }
+  if high > @max_count { fail FormError.too_many_rounds(id) }
+
+  outside = @max_count
+  @max_count = outside / max(high, 1)
   @end_section(@add_block(:times(id), body))
+  @max_count = outside
 }
 
 // The question has to be inside the section, or one yes would keep it going forever.

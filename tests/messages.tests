@@ -21,6 +21,7 @@ test "a mistake in a form names its question" {
     :repeated_option("age"),
     :impossible_test("age"),
     :cannot_drive_section("age"),
+    :too_many_rounds("age"),
   )
 
   expect "{mistake}".contains("age")

@@ -133,10 +133,7 @@ test "a section of thousands of rounds keeps its answers when it shrinks and gro
 
 test "a form whose count has no real limit is refused, before anyone can answer it" {
   count = ask("seats", "", :number(0, Int.max_value()))
-  var interview =
-    Interview(Form([count, :times("seats", [ask("email", "", :text)])]) catch _ { return })
-
-  expect interview.answer(at("seats"), :number(Int.max_value())) succeeds
+  expect Form([count, :times("seats", [ask("email", "", :text)])]) fails :too_many_rounds("seats")
 }
 
 type Count = Int where it >= 0
@@ -165,6 +162,18 @@ test "a form is accepted just when its counts can't repeat anything over a milli
   if rounds is some(total) and total <= 1_000_000 {
     expect Form(nested_counts(highs)) succeeds
   } else {
-    expect Form(nested_counts(highs)) fails _
+    expect Form(nested_counts(highs)) fails :too_many_rounds(_)
   }
+}
+
+test "max_rounds can be lowered or raised, and a form may have exactly that many" {
+  expect Form(nested_counts([3, 4]), max_rounds: 11) fails :too_many_rounds("count0")
+  var interview = Interview(Form(nested_counts([3, 4]), max_rounds: 12))
+  interview.answer(at("count0"), :number(3))
+  interview.answer(at("count1"), :number(4))
+  expect interview.stops().count(stop => stop.place.question == "use") == 12
+
+  expect Form(nested_counts([1000, 1000])) succeeds
+  expect Form(nested_counts([1000, 1001])) fails :too_many_rounds(_)
+  expect Form(nested_counts([1000, 1001]), max_rounds: 2_000_000) succeeds
 }
