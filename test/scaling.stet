@@ -15,11 +15,13 @@ TooSlow is Shown {
   fn text(self) -> Text { "{@call} takes over {most_retraces} times as long as answer" }
 }
 
+// In each of these, a change of year leaves every branch undecided, with an answer inside it.
 fn main() {
   check_calls("a branch in each round", branch_in_each_round())
+  check_calls("branches in nested rounds", branches_in_nested_rounds())
+  check_calls("branches one after another", branches_in_a_row())
 }
 
-// A change of year leaves every round's branch undecided, with an answer inside it.
 fn branch_in_each_round() -> Interview {
   section = Step.times("count", branch(""))
   var places = List<Place>()
@@ -28,6 +30,27 @@ fn branch_in_each_round() -> Interview {
   }
 
   finished([section], places)
+}
+
+fn branches_in_nested_rounds() -> Interview {
+  var places = List<Place>()
+  for round in 1..=size {
+    places.extend([at("paid", ["1", "{round}"]), at("wage", ["1", "{round}"])])
+  }
+
+  // The question that would go round again is skipped.
+  never_more = Step.when(:any_of([]), [ask("more", "", :yes_no)])
+  finished([:while_yes("more", [:times("count", branch("")), never_more])], places)
+}
+
+fn branches_in_a_row() -> Interview {
+  var steps = List<Step>(), places = List<Place>()
+  for number in 1..=size {
+    steps.append(branch("{number}"))
+    places.extend([at("paid{number}"), at("wage{number}")])
+  }
+
+  finished(steps, places)
 }
 
 fn branch(suffix: Str) -> List<Step> {
@@ -57,12 +80,14 @@ fn entry(place: Place, value: Value, context: Str) -> Text {
   "[{json.encode(place)},[\{\"value\":{json.encode(value)},\"context\":[{context}]}]]"
 }
 
-fn check_calls(shape: Str, take interview: Interview) {
-  retrace = fastest(() => interview.answer(at("year"), :number(2027)))
-  check("{shape}: fates", retrace, fastest(() => { _ = interview.fates() }))
-  check("{shape}: preview", retrace, fastest(() => {
-    _ = interview.preview(at("year"), :number(2026))
-  }))
+fn check_calls(shape: Str, before: Interview) {
+  var after = copy before
+  year = at("year")
+  retrace = fastest(() => after.answer(year, :number(2027)))
+  check("{shape}: submit", retrace, fastest(() => { _ = before.submit() }))
+  check("{shape}: fates", retrace, fastest(() => { _ = after.fates() }))
+  check("{shape}: preview", retrace, fastest(() => { _ = before.preview(year, :number(2027)) }))
+  check("{shape}: preview back", retrace, fastest(() => { _ = after.preview(year, :number(2026)) }))
 }
 
 fn check(call: Str, retrace: Duration, taken: Duration) {
