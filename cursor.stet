@@ -4,27 +4,12 @@
 part cursor_lemmas
 
 import ./form { Block, Condition, Form, Question }
+import ./gaps { Gap }
 import ./memory { Context }
 import ./values { Fact, Kind, Place, Value }
 
 // A question that the route reaches. It has no context while one that it depends on is unsettled.
 pub data Slot { question: Frozen<Question>, place: Place, context: Context? }
-
-// A block that the route may yet go through, once an earlier question is settled. `rounds` are
-// those of the sections around it. Of a `while_yes`, the first `known_rounds` rounds aren't in
-// doubt.
-pub type Gap { start: Size, end: Size, rounds: List<Text>, known_rounds: Size }
-
-// The place may be from another version of the form, so nothing is assumed about it.
-pub fn Gap.covers(self, form: Form, place: Place) -> Bool {
-  position = form.find(place.question) else return false
-  if not (@start < position < @end) or place.rounds.first_items(@rounds.size) != @rounds {
-    return false
-  }
-
-  @known_rounds == 0
-    or (place.rounds.get(@rounds.size)?.to_int() is some(round) and round > @known_rounds)
-}
 
 pub type Cursor {
   pub readonly slot: Slot? = none,  // This is none at the end of the route.

@@ -2,6 +2,7 @@
 // does to them.
 
 import ./form { Form }
+import ./gaps { GapIndex }
 import ./memory { Memory }
 import ./route { Route, Stop }
 import ./values { Place }
@@ -21,6 +22,7 @@ pub fn of(form: Form, memory: Memory, route: Route) -> Map<Place, Fate> {
     _ = fates.get_or_insert(stop.place, fate_on_route(memory, stop))
   }
 
+  undecided = GapIndex(route.gaps)
   places = memory.places()
   for at, place in places {
     invariant every other: Place {
@@ -33,7 +35,7 @@ pub fn of(form: Form, memory: Memory, route: Route) -> Map<Place, Fate> {
     }
 
     if fates.has(place) { continue }
-    fates[place] = if route.gaps.any(gap => gap.covers(form, place)) { :on_hold } else { :dormant }
+    fates[place] = if undecided.covers(form, place) { :on_hold } else { :dormant }
   }
 
   fates

@@ -2,8 +2,9 @@
 
 part route_lemmas
 
-import ./cursor { Cursor, Gap, looks_in_shared_rounds, passes_on }
+import ./cursor { Cursor, looks_in_shared_rounds, passes_on }
 import ./form { Form, Question }
+import ./gaps { Gap }
 import ./memory { Context, Memory, Status }
 import ./values { Fact, Place, Value }
 
