@@ -121,3 +121,18 @@ test "a context that was sent with a question shows when the reply is out of dat
   say(edit interview, [("country", "DE")])
   expect interview.stop(at("price"))?.context != json.decode<Context>(sent)
 }
+
+test "answering with the offer that was shown keeps that value, even if the offer has changed" {
+  var interview = under_way()
+  say(edit interview, [("country", "DE")])
+  shown = copy try interview.stop(at("price"))
+  :needs_confirming(offer) = shown.status else panic("the price was given for another country")
+
+  // Another tab changes the French price, and leaves the context as the first one saw it.
+  say(edit interview, [("country", "FR"), ("price", "900"), ("country", "DE")])
+  expect interview.stop(at("price"))?.context == shown.context
+  expect outline(interview) == "country=DE plan=solo price~900"
+
+  interview.answer(at("price"), offer.value)
+  expect outline(interview) == "country=DE plan=solo price=9"
+}
