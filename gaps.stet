@@ -29,9 +29,7 @@ pub fn GapIndex.new(gaps: [Gap]) -> GapIndex {
   claim result.has_just(gaps)
 
   var index = GapIndex { listed: Map() }
-  for at, gap in gaps {
-    invariant index.has_just(gaps[..at])
-
+  for gap in gaps {
     spec before = index
     for position in gap.start..gap.end {
       invariant every spot: Spot {

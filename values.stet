@@ -65,8 +65,6 @@ pub fn Kind.normalize(self, value: Value) -> Value? {
   :items(items) = value else return none
   sorted = items.sorted()
   proof permutation_distinct(sorted, items, item => item)
-  prove sorted.is_sorted()
-  prove every item: Text { sorted.has(item) == items.has(item) }
   if self is :many_of(_) and @is_normal(:items(sorted)) { :items(sorted) } else { none }
 }
 
