@@ -3,6 +3,10 @@
 ## Open questions about the spec
 - **Does an answer whose context returns count at once, or is it only offered?** SPEC.md says that it's offered again, and also that changing back restores all progress exactly. Progress wouldn't be restored if each answer had to be accepted again, so it counts at once.
 - **Is meaning inherited?** Say that the street depends on the city, and the city on the country. If the country changes and "Springfield" is confirmed, the street needs confirming too, since it's another Springfield. The spec doesn't say, and this errs on the side of asking.
+- **Should a section's answers depend on what its driver depends on?** Say that the number of children depends on the household, and a `times` asks each child's name. If the household changes and the number is confirmed, the old names count at once, unless they list the household in `depends_on` too. The alternative is to add the driver's context to every answer in its section, which is safer but asks more.
+- **Should two sections over the same list share their rounds?** They don't. In a second `for_each` over the pets, a test that the first one's `kind` is "dog" passes for every pet if any is a dog. The alternative is to match the rounds by item.
+- **Should the package limit the length of a list or a text?** It limits only counted rounds, to a million by default, and the spec gives no sizes. If each round of a `for_each` depends on the whole list, the cost grows with the square of its length, to 0.5 s and 600 MB a change for 4,000 items. For now the caller has to limit what it passes on. The alternatives are a limit on the kind, or a new saved format whose contexts share their answers.
+- **Should `answer` and `confirm` refuse a reply from an out-of-date screen?** They can't tell, so a price that was typed for one country is stored under whichever is current. README.md says how a caller can check. The alternative is for both to take the `Stop` that was shown.
 
 ## Rules that must always hold
 1. What I submit has an answer to every question on my current route, and nothing from a branch that I left.
@@ -23,5 +27,6 @@
 - A question can't refer to an earlier round of its own section.
 - An answer inside an undecided branch or section is on hold, even if something else would keep it off the route or stop it from counting.
 - Confirming an answer that already stands is refused.
+- Saved JSON is trusted to be what `json.encode` wrote. If it's edited to have two answers for one context, only the first can stand, and a place with an empty list of answers still has a fate.
 - A preview lists only the places that would join the route, whose fate changes, or where another stored answer would stand, and never the changed place itself. A dormant answer that would go on hold but stay off the route isn't listed, and nor is a question that would leave the route without ever having been answered.
 - Under a revised form, answers are matched by question id and rounds. One that no longer fits its question is kept, but neither counts nor is offered, and a waiting question that has only such answers is unanswered, not on hold. If a `list` becomes a `many_of`, an answer that fits but isn't sorted needs confirming, which sorts it. Rewording a question changes nothing, so give it a new id if its meaning changes.
