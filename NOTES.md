@@ -1,12 +1,7 @@
 # Notes
 
 ## Open questions about the spec
-- **Does an answer whose context returns count at once, or is it only offered?** SPEC.md says that it's offered again, and also that changing back restores all progress exactly. Progress wouldn't be restored if each answer had to be accepted again, so it counts at once.
-- **Is meaning inherited?** Say that the street depends on the city, and the city on the country. If the country changes and "Springfield" is confirmed, the street needs confirming too, since it's another Springfield. The spec doesn't say, and this errs on the side of asking.
-- **Should a section's answers depend on what its driver depends on?** Say that the number of children depends on the household, and a `times` asks each child's name. If the household changes and the number is confirmed, the old names count at once, unless they list the household in `depends_on` too. The alternative is to add the driver's context to every answer in its section, which is safer but asks more.
 - **Should two sections over the same list share their rounds?** They don't. In a second `for_each` over the pets, a test that the first one's `kind` is "dog" passes for every pet if any is a dog. The alternative is to match the rounds by item.
-- **Should the package limit the length of a list or a text?** It limits only counted rounds, to a million by default, and the spec gives no sizes. If each round of a `for_each` depends on the whole list, the cost grows with the square of its length, to 0.5 s and 600 MB a change for 4,000 items. For now the caller has to limit what it passes on. The alternatives are a limit on the kind, or a new saved format whose contexts share their answers.
-- **Should `answer` and `confirm` refuse a reply from an out-of-date screen?** They can't tell, so a price that was typed for one country is stored under whichever is current. README.md says how a caller can check. The alternative is for both to take the `Stop` that was shown.
 
 ## Rules that must always hold
 1. What I submit has an answer to every question on my current route, and nothing from a branch that I left.
@@ -17,6 +12,14 @@
 6. An answer that's refused changes nothing, and there's always a next question that I can answer until I can submit.
 
 ## Other rules
+The owner has decided these five:
+- An answer whose context returns counts at once, and isn't just offered.
+- Meaning is inherited. If the street depends on the city and the city on the country, then after a change of country the street needs confirming, even once the same city is confirmed.
+- A section's answers don't take on their driver's context, since the programmer says what each question depends on.
+- The caller limits the length of lists and texts. The package limits only counted rounds, to a million by default.
+- The caller checks for a reply from an out-of-date screen, as README.md says. `answer` and `confirm` don't.
+
+The rest:
 - Where several earlier answers could be offered, the one whose context has most answers in common with the present one is. In a tie, it's the one whose context was first answered in later.
 - A new answer replaces the old one from the same context. That old value is the only thing that's ever forgotten.
 - The choices of a `many_of` are stored and submitted sorted, so their order is never a change, but its rounds follow the order of the options. The order of a `list` is part of its value.
