@@ -6,12 +6,12 @@ import random { Rng }
 import ../retrace {
   Answer, Condition, Fact, Fate, Form, Interview, Kind, Place, Preview, Question, Step, Stop, Value,
 }
-import ./random_forms { random_steps, random_value }
+import ./random_forms { random_household, random_steps, random_value }
 
 data Entry { place: Place, context: Set<Fact>, value: Value }
 
-// `section` is the path to the section's step in the form.
-data Round { section: Text, name: Text }
+// `section` is the path to the section's step in the form. A `while_yes` has no `driver` to share.
+data Round { section: Text, driver: Text?, name: Text }
 
 data Visit { place: Place, path: List<Round>, context: Set<Fact>?, value: Value?, kind: Kind }
 
@@ -35,7 +35,7 @@ fn Model.walk(edit self, steps: [Step], address: Str, path: List<Round>) {
       :either(condition, body, otherwise) => @branch(condition, body, otherwise, here, path)
       :for_each(id, body) | :times(id, body) => match @round_names(id, path) {
         some(names) => for name in names {
-          @walk(body, here, path + [Round { section: here, name }])
+          @walk(body, here, path + [Round { section: here, driver: id, name }])
         }
         none => @doubt(body, path)
       }
@@ -74,7 +74,7 @@ fn Model.round_names(self, id: Str, path: [Round]) -> List<Text>? {
 fn Model.go_round(edit self, id: Str, body: [Step], section: Str, path: List<Round>) {
   var done = 0
   loop {
-    inside = path + [Round { section, name: "{done + 1}" }]
+    inside = path + [Round { section, driver: none, name: "{done + 1}" }]
     @walk(body, section, inside)
     done += 1
     more = @holds(:equals(id, :yes_no(true)), inside) else return @doubt(body, path, done)
@@ -125,15 +125,24 @@ fn fact_of(visit: Visit) -> Fact {
   Fact { place: visit.place, value: visit.value else panic("it stands") }
 }
 
-// Returns the visits to these questions that aren't in another round of a section on the path.
+// Returns the visits to these questions that are in the path's own round of each matched section.
 fn Model.settled(self, ids: List<Text>, path: [Round]) -> List<Visit>? {
   if @doubts.any(doubt => ids.has(doubt.id) and agree(doubt.path, path)) { return none }
   visits = @visits.filter(visit => ids.has(visit.place.question) and agree(visit.path, path))
   if visits.any(visit => visit.value is none) { none } else { visits }
 }
 
-fn agree(one: [Round], other: [Round]) -> Bool {
-  one.all(a => other.all(b => a.section != b.section or a.name == b.name))
+// Each earlier section is matched with itself, or else with the outermost one that's left of those
+// with its driver.
+fn agree(earlier: [Round], later: [Round]) -> Bool {
+  var left = copy later
+  for round in earlier {
+    itself = left.find_where(other => other.section == round.section)
+    alike = left.find_where(other => other.driver is not none and other.driver == round.driver)
+    if (itself else alike) is some(at) and left.remove(at).name != round.name { return false }
+  }
+
+  true
 }
 
 fn Model.holds(self, condition: Condition, path: [Round]) -> Bool? {
@@ -298,6 +307,14 @@ fn reloaded(steps: [Step], interview: Interview) -> Interview {
 test "an interview agrees with the model, whatever is answered, changed or confirmed" (seed: u32) {
   set_time_limit(120s)
   steps = random_steps(seed)
+  var rng = random.new(Int(seed) + 1), interview = Interview(Form(steps))
+  var model = replayed(steps, [])
+  for _ in 0..40 { take_turn(edit rng, steps, edit interview, edit model) }
+}
+
+test "an interview agrees with the model, where many sections have the same driver" (seed: u32) {
+  set_time_limit(120s)
+  steps = random_household(seed)
   var rng = random.new(Int(seed) + 1), interview = Interview(Form(steps))
   var model = replayed(steps, [])
   for _ in 0..40 { take_turn(edit rng, steps, edit interview, edit model) }

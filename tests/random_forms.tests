@@ -4,10 +4,17 @@
 import random { Rng }
 import ../retrace { Condition, Fact, Kind, Step, Value, ask }
 
-data Asked { id: Text, kind: Kind, is_repeated: Bool = false }
+// `drivers` are those of the sections around the question.
+data Asked { id: Text, kind: Kind, drivers: List<Text> = [] }
 
 // `reviser` has its own numbers, so that most of a revised form is the same as the original.
-type Maker { rng: Rng, reviser: Rng?, asked: List<Asked> = [] }
+type Maker {
+  rng: Rng,
+  reviser: Rng? = none,
+  asked: List<Asked> = [],
+  drivers: List<Text> = [],     // Those of the sections around the next step.
+  favorites: List<Asked> = [],  // These drive half of the blocks.
+}
 
 // Each version after 0 is a revision of that one. It changes some questions' kinds, dependencies
 // and ids, and may have other steps from some point on, which use the same ids.
@@ -15,6 +22,14 @@ pub fn random_steps(seed: Int, version: Int = 0) -> List<Step> {
   reviser = if version > 0 { random.new(seed + version) } else { none }
   var maker = Maker { rng: random.new(seed), reviser }
   maker.steps(5, 3)
+}
+
+// Makes a form that keeps going through the same people and cars, in any nesting.
+pub fn random_household(seed: Int) -> List<Step> {
+  var maker = Maker { rng: random.new(seed) }
+  first: List<Step> = [maker.question(:list), maker.question(:number(1, 2))]
+  maker.favorites = maker.asked
+  first + [maker.block(2), maker.block(2), maker.block(2)]
 }
 
 pub fn random_value(edit rng: Rng, kind: Kind) -> Value {
@@ -71,34 +86,48 @@ fn Maker.question(edit self, original: Kind) -> Step {
   if @revises(one_in: 8) and @asked.last() is some(last) { depends_on.push(last.id) }
   kind = if @revises(one_in: 3) { revised(original) } else { original }
   id = if @revises(one_in: 12) { "new{@asked.size}" } else { "q{@asked.size}" }
-  @asked.push(Asked { id, kind })
+  @asked.push(Asked { id, kind, drivers: @drivers })
   ask(id, "", kind, depends_on)
 }
 
 fn Maker.earlier(edit self) -> Asked { @asked[@rng.below(@asked.size)] }
 
 fn Maker.block(edit self, depth: Int) -> Step {
-  driver = copy @earlier()
-  condition = @condition(2)
-  first = @asked.size
-  body = @steps(2, depth)
-  step: Step = match driver.kind {
-    :list | :many_of(_) if not driver.is_repeated => :for_each(driver.id, body)
-    :number(_, _) if not driver.is_repeated => :times(driver.id, body)
-    else => match @rng.below(3) {
-      0 => return :when(condition, body)
-      1 => return :either(condition, body, @steps(1, depth))
-      else => {
-        more = @question(:yes_no)
-        id = copy @asked[@asked.size - 1].id
-        last = if @rng.below(3) == 0 { Step.when(condition, [more]) } else { more }
-        :while_yes(id, body + [last])
-      }
+  is_favorite = not @favorites.is_empty() and @rng.below(2) == 0
+  driver = copy if is_favorite { @favorites[@rng.below(@favorites.size)] } else { @earlier() }
+  if driver.kind is (:list | :many_of(_) | :number(_, _)) and @has_one_answer(driver) {
+    @drivers.push(driver.id)
+    body = @steps(2, depth)
+    _ = @drivers.pop()
+    return if driver.kind is :number(_, _) {
+      :times(driver.id, body)
+    } else {
+      :for_each(driver.id, body)
     }
   }
 
-  for edit asked in @asked[first..] { asked.is_repeated = true }
-  step
+  condition = @condition(2)
+  match @rng.below(3) {
+    0 => :when(condition, @steps(2, depth))
+    1 => :either(condition, @steps(2, depth), @steps(1, depth))
+    else => {
+      // The question that drives it comes last, so this stands in for its id.
+      @drivers.push("while {@asked.size} {depth}")
+      body = @steps(2, depth)
+      more = @question(:yes_no)
+      _ = @drivers.pop()
+      id = copy @asked[@asked.size - 1].id
+      last = if @rng.below(3) == 0 { Step.when(condition, [more]) } else { more }
+      :while_yes(id, body + [last])
+    }
+  }
+}
+
+// Whether each section around a question has one of its own around the next step to match it.
+fn Maker.has_one_answer(self, asked: Asked) -> Bool {
+  var left = copy @drivers
+  for driver in asked.drivers { _ = left.remove(left.find(driver) else return false) }
+  true
 }
 
 fn Maker.condition(edit self, depth: Int) -> Condition {

@@ -1,8 +1,10 @@
 // Sections that have the same driver share their rounds.
 
 import json
-import ../retrace { Fact, Form, Interview, Place, Preview, Step, ask, at }
+import random
+import ../retrace { Fact, Form, Interview, Place, Preview, Step, Stop, ask, at }
 import ./helpers { outline, submitted }
+import ./random_forms { random_steps, random_value }
 
 fn kinds() -> Step {
   :for_each("pets", [ask("kind", "", :one_of(["dog", "cat"]))])
@@ -171,4 +173,51 @@ test "an answer that was saved with every pet's kind in its context needs confir
   expect outline(interview)
     == "pets=Rex, Tom kind[Rex]=dog kind[Tom]=cat breed[Rex]=lab food[Rex]~meat food[Tom]~fish"
   expect interview.fates().get(at("breed", ["Tom"])) == :dormant
+}
+
+fn in_round(name: Text, place: Place) -> Place { Place { ..place, rounds: [name] + place.rounds } }
+
+fn facts_in_round(name: Text, facts: [Fact]) -> List<Fact> {
+  facts.map(fact => Fact { ..fact, place: in_round(name, fact.place) })
+}
+
+// What a stop would be if the whole of its form were in this round.
+fn stop_in_round(name: Text, stop: Stop) -> Stop {
+  var moved = Stop { ..stop, place: in_round(name, stop.place) }
+  moved.context = stop.context.map(facts => facts_in_round(name, facts))
+  if edit moved.status is :needs_confirming(offer) {
+    offer.context = facts_in_round(name, offer.context)
+  }
+
+  moved
+}
+
+// Each step of a form for one person gets a section of its own, which goes through everybody.
+test "everyone is asked just what they'd be asked alone, whatever the others say" (seed: u32) {
+  set_time_limit(120s)
+  steps = random_steps(seed)
+  names: List<Text> = ["1", "2"]
+  is_counted = seed % 2 == 0
+  people = ask("people", "", if is_counted { :number(0, 2) } else { :list })
+  sections = steps.map(step => {
+    if is_counted { Step.times("people", [step]) } else { Step.for_each("people", [step]) }
+  })
+
+  var together = Interview(Form([people] + sections))
+  together.answer(at("people"), if is_counted { :number(2) } else { :items(names) })
+  var rng = random.new(Int(seed) + 1), alone = List.filled(names.size, Interview(Form(steps)))
+  for _ in 0..40 {
+    person = rng.below(names.size)
+    open = alone[person].stops().filter(stop => stop.status != :waiting)
+    stop = open[rng.below(open.size)]
+    value = random_value(edit rng, stop.question.kind)
+    alone[person].answer(stop.place, value)
+    together.answer(in_round(names[person], stop.place), value)
+
+    expect together.is_route_known() == alone.all(own => own.is_route_known())
+    for index, name in names {
+      expect together.stops().filter(each => each.place.rounds.first() == name)
+        == alone[index].stops().map(each => stop_in_round(name, each))
+    }
+  }
 }
