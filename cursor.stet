@@ -3,7 +3,7 @@
 
 part cursor_lemmas
 
-import ./form { Block, Condition, Form, Question }
+import ./form { Block, Condition, Form, Question, Series, View }
 import ./gaps { Gap }
 import ./memory { Context }
 import ./values { Fact, Kind, Place, Value }
@@ -18,7 +18,7 @@ pub type Cursor {
   sections: List<Section> = [],  // The repeated sections around the position, outermost first.
   rounds: List<Text> = [],       // The current round of each.
   settled: List<Settled> = [],
-  found: Map<Place, Found> = Map(),
+  found: Map<Lookup, Found> = Map(),
 }
 
 // `start` is the position of the section's block.
@@ -29,14 +29,18 @@ type Plan = named(List<Text>) | while_yes(Text)
 // A standing answer. `basis` has its context, as indexes into the cursor's `settled`.
 type Settled { fact: Fact, basis: List<Size> }
 
-// What a later question finds when it refers to an earlier one. `answers` has indexes into the
-// cursor's `settled`. An answer at toy[Rex][2] is also listed under toy[Rex] and toy, which is
-// where the questions after each of those sections look.
+// What a step means by an earlier question: the one at this position, in a given round of each
+// section around it, or in all of them where that's none.
+pub data Lookup { position: Size, rounds: List<Text?> }
+
+// What a lookup finds. `answers` has indexes into the cursor's `settled`. An answer is listed once
+// for each view that later steps have of its question, so weight[2026][Rex] may be both under
+// weight[all][Rex] and under weight[2026][all].
 type Found { answers: List<Size> = [], is_unsettled: Bool = false }
 
 pub fn Cursor.start(form: Form) -> Cursor {
   claim result.is_on(form) and result.is_placed(form) and result.is_informed(form)
-  claim every key: Place {
+  claim every key: Lookup {
     every fact: Fact { not result.knows(key, fact) }
   }
 
@@ -55,7 +59,7 @@ pub fn Cursor.after(take self, form: Form, value: Value?) -> Cursor {
       and (old self).is_on(form)
       and (old self).is_informed(form)
       and old @slot is some(slot) {
-    result.is_informed(form) and result.has_learned(old self, slot, value)
+    result.is_informed(form) and result.has_learned(form, old self, slot, value)
   }
 
   // Only a question with no standing answer can make a later one wait, or leave a gap.
@@ -71,9 +75,9 @@ pub fn Cursor.after(take self, form: Form, value: Value?) -> Cursor {
 fn Cursor.record(edit self, form: Form, slot: Slot, value: Value?) {
   claim if (old self).is_sound()
       and (old self).gives_context(form, slot.question, slot.context)
-      and slot.place.question == slot.question.id
+      and form.find(slot.place.question) == old @position
       and slot.place.rounds == old @rounds {
-    @is_sound() and @has_learned(old self, slot, value)
+    @is_sound() and @has_learned(form, old self, slot, value)
   }
 
   claim if (old self).is_clear() and value is not none { @is_clear() }
@@ -81,21 +85,24 @@ fn Cursor.record(edit self, form: Form, slot: Slot, value: Value?) {
   if value is some(standing) and @basis_of(form, slot.question) is some(basis) {
     index = @settled.size
     @settled.push(Settled { fact: Fact { place: slot.place, value: standing }, basis })
-    @note(slot.question.id, index)
+    @note(form, @position, index)
   } else {
-    @note(slot.question.id, none)
+    @note(form, @position, none)
   }
 }
 
-// Lists a question's answer wherever later questions look for it, or else that it's unsettled.
-fn Cursor.note(edit self, id: Text, answer: Size?) {
-  claim @has_noted(old self, id, answer, @rounds.size + 1)
+// Lists a question's answer wherever later steps look for it, or else that it's unsettled.
+fn Cursor.note(edit self, form: Form, position: Size, answer: Size?) {
+  claim @has_noted(old self, position, answer, form.views_at(position))
 
-  for depth in 0..@rounds.size + 1 {
-    invariant @has_noted(old self, id, answer, depth)
+  views = form.views_of(position)
+  for done, view in views {
+    invariant @has_noted(old self, position, answer, views[..done])
 
-    key = Place { question: id, rounds: copy @rounds[..depth] }
-    edit found = @found.get_or_insert(key, Found {})
+    // If a gap hides a section whose round the view needs, the key stops short at the gap.
+    size = if view[@rounds.size..].has(true) { @rounds.size } else { view.size }
+    rounds = List.filled_by(size, depth => if view[depth] { some(@rounds[depth]) } else { none })
+    edit found = @found.get_or_insert(Lookup { position, rounds }, Found {})
     if answer is some(index) { found.answers.push(index) } else { found.is_unsettled = true }
   }
 }
@@ -121,10 +128,6 @@ fn Cursor.seek_question(edit self, form: Form) {
 
     match form.instruction(@position) else return {
       :ask(question) => {
-        proof if @is_strictly_inside(form, @position) {
-          counts_shared_sections(@sections, form, @position, @position)
-        }
-
         place = Place { question: question.id, rounds: @rounds }
         @slot = Slot { question, place, context: @context_of(form, question) }
         return
@@ -190,7 +193,8 @@ fn Cursor.end_round(edit self, form: Form) {
   claim if (old self).is_inside(form, old @position) { @is_inside(form, @position) }
   claim if (old self).is_clear() { @is_clear() }
 
-  // This is read while the round is still open, so as to get its own answer.
+  // This is read from inside the round, so as to get its own answer.
+  @position = @sections[@sections.size - 1].start + 1
   goes_on = match @sections[@sections.size - 1].plan {
     :named(_) => some(true)
     :while_yes(id) => @any_answer(form, id, value => value == :yes_no(true))
@@ -200,7 +204,7 @@ fn Cursor.end_round(edit self, form: Form) {
   _ = @rounds.pop()
   match goes_on {
     some(true) => @begin_round(section)
-    some(false) => {}
+    some(false) => @position = section.end
     none => @leave_gap(form, section.start, section.end, section.rounds_begun)
   }
 }
@@ -210,28 +214,46 @@ fn Cursor.leave_gap(edit self, form: Form, start: Size, end: Size, known_rounds:
   claim @position == end and @has_only_moved(old self)
 
   @gaps.push(Gap { start, end, rounds: @rounds, known_rounds })
-  for position in start..end {
-    if form.instruction(position) is :ask(question) { @note(question.id, none) }
-  }
-
+  for position in start..end { @note(form, position, none) }
   @position = end
 }
 
 // Reading earlier answers. Each of these returns none if it depends on one that's unsettled.
 
-// Returns the standing answers to an earlier question, from the current round of each section that
-// it shares with the position, and from every round of its other sections. A question that the
-// route skipped has no answers, and is settled.
+// Returns the standing answers to an earlier question. Of each section around it, they're from the
+// current round if a section of the same series is open, and otherwise from every round. A question
+// that the route skipped has no answers, and is settled.
 fn Cursor.answers_to(self, form: Form, id: Str) -> List<Size>? {
-  claim (result is none) == @is_unsettled(@key_for(form, id))
+  claim (result is none) == @waits_for(@key_for(form, id))
   claim if result is some(answers) {
     every index: Size { answers.has(index) == @lists(@key_for(form, id), index) }
   }
 
   position = form.find(id) else panic("a form only refers to its own questions")
-  depth = @sections.count(section => section.start < position)
-  found = @found.get(Place { question: id, rounds: @rounds[..depth] }) else return []
+  around_both = @sections.count(section => section.start < position)
+  (earlier, own) = (form.scope(position), form.scope(@position))
+  rounds = List.filled_by(earlier.size, depth => {
+    matched = if depth < around_both { some(depth) } else { own.find(earlier[depth]) }
+    matched.map(at => @rounds[at])
+  })
+
+  key = Lookup { position, rounds }
+  if @is_in_gap(key, around_both) { return none }
+  found = @found.get(key) else return []
   if found.is_unsettled { none } else { found.answers }
+}
+
+// Whether a gap hides a section that a key names a round of. No gap hides those that are open.
+fn Cursor.is_in_gap(self, key: Lookup, open_count: Size) -> Bool {
+  claim result == @is_hidden(key, open_count)
+
+  innermost = key.rounds.find_last_where(round => round is not none) else return false
+  for depth in open_count..innermost + 1 {
+    outer = Lookup { position: key.position, rounds: copy key.rounds[..depth] }
+    if @found.get(outer) is some(found) and found.is_unsettled { return true }
+  }
+
+  false
 }
 
 // A context is sorted, so that reordering the items of a section doesn't change it.
@@ -246,7 +268,7 @@ fn Cursor.context_of(self, form: Form, question: Question) -> Context? {
 // Returns the answers that a question depends on, directly or through others.
 fn Cursor.basis_of(self, form: Form, question: Question) -> List<Size>? {
   claim if @is_clear() { result is not none }
-  claim (result is none) == any id in question.depends_on { @is_unsettled(@key_for(form, id)) }
+  claim (result is none) == any id in question.depends_on { @waits_for(@key_for(form, id)) }
   claim if @is_sound() and result is some(indexes) {
     every other: Size {
       indexes.has(other) == any id in question.depends_on { @reaches(@key_for(form, id), other) }

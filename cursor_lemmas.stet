@@ -4,7 +4,7 @@ part of cursor
 
 // Whether nothing so far is unsettled or undecided.
 pub spec fn Cursor.is_clear(self) -> Bool {
-  @gaps.is_empty() and every key: Place { not @is_unsettled(key) }
+  @gaps.is_empty() and every key: Lookup { not @is_unsettled(key) }
 }
 
 // Whether the question that it's at, if any, can be asked.
@@ -39,7 +39,8 @@ spec fn surround(sections: [Section], form: Form, position: Int) -> Bool {
       every at in 0..later { sections[at].start < sections[later].start }
     })
     and has_all_around(sections, form, position)
-    and every section in sections { has_all_around(sections, form, section.start) }
+    and (every section in sections { has_all_around(sections, form, section.start) })
+    and every depth, section in sections { form.scope_at(section.start).size == depth }
 }
 
 spec fn has_all_around(sections: [Section], form: Form, position: Int) -> Bool {
@@ -55,38 +56,63 @@ pub spec fn Cursor.is_placed(self, form: Form) -> Bool {
       and form.instruction(@position) is :ask(question)
       and question == slot.question
       and slot.place.rounds == @rounds
-      and @rounds.size == form.depth_of(slot.question.id)
-  }
-}
-
-// Counting the open sections that start before a question finds those that it shares.
-proof fn counts_shared_sections(sections: [Section], form: Form, earlier: Int, later: Int) {
-  require surround(sections, form, later), every section in sections { later < section.end }
-  require 0 <= earlier <= later
-  decreases earlier
-
-  claim sections.count(section => section.start < earlier) == form.sections_around(earlier, later)
-
-  if earlier > 0 {
-    last = earlier - 1
-    counts_shared_sections(sections, form, last, later)
+      and @rounds.size == form.scope_at(@position).size
   }
 }
 
 // Contexts
 
+// How many of the open sections are around an earlier position too.
+spec fn Cursor.around_both(self, position: Size) -> Int {
+  @sections.count(section => section.start < position)
+}
+
 // Where the cursor looks for the answers to a question.
-spec fn Cursor.key_for(self, form: Form, id: Text) -> Place {
-  depth = @sections.count(section => section.start < (form.find(id) else 0))
-  Place { question: id, rounds: @rounds.first_items(depth) }
+pub spec fn Cursor.key_for(self, form: Form, id: Text) -> Lookup {
+  opaque
+
+  position = form.find(id) else 0
+  rounds = List.filled_by(form.scope_at(position).size, depth => @round_for(form, position, depth))
+  Lookup { position, rounds }
+}
+
+spec fn Cursor.round_for(self, form: Form, position: Size, depth: Int) -> Text? {
+  if depth < @around_both(position) { return @rounds.get(depth) }
+  @rounds.get(try form.scope_at(@position).find(try form.scope_at(position).get(depth)))
+}
+
+// Whether `seen` has the rounds of the key that a view gives for these.
+spec fn is_seen_as(rounds: [Text], view: [Bool], seen: [Text?]) -> Bool {
+  stops_short = any depth in rounds.size..view.size { view[depth] }
+  seen.size == (if stops_short { rounds.size } else { view.size }) and every depth, round in seen {
+    round == if view[depth] { rounds.get(depth) } else { none }
+  }
+}
+
+// Whether a place's answer is listed under this key.
+pub spec fn Lookup.covers(self, form: Form, place: Place) -> Bool {
+  form.find(place.question) == @position
+    and any view in form.views_at(@position) { is_seen_as(place.rounds, view, @rounds) }
+}
+
+// Whether something that a key stands for is unsettled, or in a section that's undecided.
+spec fn Cursor.waits_for(self, key: Lookup) -> Bool {
+  @is_unsettled(key) or @is_hidden(key, @around_both(key.position))
+}
+
+spec fn Cursor.is_hidden(self, key: Lookup, open_count: Int) -> Bool {
+  key.rounds.find_last_where(round => round is not none) is some(innermost)
+    and any depth in open_count..innermost + 1 {
+      @is_unsettled(Lookup { position: key.position, rounds: key.rounds[..depth] })
+    }
 }
 
 // Whether something that's listed under a key has no standing answer.
-pub spec fn Cursor.is_unsettled(self, key: Place) -> Bool {
+pub spec fn Cursor.is_unsettled(self, key: Lookup) -> Bool {
   @found.get(key) is some(found) and found.is_unsettled
 }
 
-spec fn Cursor.lists(self, key: Place, index: Size) -> Bool {
+spec fn Cursor.lists(self, key: Lookup, index: Size) -> Bool {
   @found.get(key) is some(found) and found.answers.has(index)
 }
 
@@ -95,18 +121,18 @@ spec fn Cursor.rests_on(self, index: Size, other: Size) -> Bool {
   index == other or (@settled.get(index) is some(settled) and settled.basis.has(other))
 }
 
-spec fn Cursor.reaches(self, key: Place, other: Size) -> Bool {
+spec fn Cursor.reaches(self, key: Lookup, other: Size) -> Bool {
   any index: Size { @lists(key, index) and @rests_on(index, other) }
 }
 
 // Whether a fact is one of the answers under a key, or is in one's context.
-pub spec fn Cursor.knows(self, key: Place, fact: Fact) -> Bool {
+pub spec fn Cursor.knows(self, key: Lookup, fact: Fact) -> Bool {
   any index, settled in @settled { settled.fact == fact and @reaches(key, index) }
 }
 
 // Whether every index is in range, and each basis has the bases of all that's in it.
 spec fn Cursor.is_sound(self) -> Bool {
-  (every key: Place {
+  (every key: Lookup {
     every index: Size { not @lists(key, index) or index < @settled.size }
   })
     and every settled in @settled {
@@ -118,7 +144,7 @@ spec fn Cursor.is_sound(self) -> Bool {
 
 // Whether this is the context that a question has here, if it has one.
 spec fn Cursor.gives_context(self, form: Form, question: Question, context: Context?) -> Bool {
-  (context is none) == (any id in question.depends_on { @is_unsettled(@key_for(form, id)) })
+  (context is none) == (any id in question.depends_on { @waits_for(@key_for(form, id)) })
     and if context is some(facts) {
       every fact: Fact {
         facts.has(fact) == any id in question.depends_on { @knows(@key_for(form, id), fact) }
@@ -133,17 +159,23 @@ pub spec fn Cursor.is_informed(self, form: Form) -> Bool {
 // Whether the cursor has the same answers as it had earlier, and has at most found more unsettled.
 spec fn Cursor.has_only_moved(self, earlier: Cursor) -> Bool {
   identical(@settled, earlier.settled)
-    and (every key: Place {
+    and (every key: Lookup {
       every index: Size { @lists(key, index) == earlier.lists(key, index) }
     })
-    and every key: Place { @is_unsettled(key) or not earlier.is_unsettled(key) }
+    and every key: Lookup { @is_unsettled(key) or not earlier.is_unsettled(key) }
 }
 
-// Whether an answer, or the lack of one, has been listed under the first few of a question's keys.
-spec fn Cursor.has_noted(self, earlier: Cursor, id: Text, answer: Size?, depths: Int) -> Bool {
-  every key: Place {
-    is_its_key =
-      key.question == id and key.rounds.size < depths and key.rounds.is_prefix_of(@rounds)
+// Whether an answer, or the lack of one, has been listed for these views of a question.
+spec fn Cursor.has_noted(
+  self,
+  earlier: Cursor,
+  position: Size,
+  answer: Size?,
+  views: [View],
+) -> Bool {
+  every key: Lookup {
+    is_its_key = key.position == position
+      and any view in views { is_seen_as(@rounds, view, key.rounds) }
     @is_unsettled(key) == (earlier.is_unsettled(key) or (is_its_key and answer is none))
       and every index: Size {
         @lists(key, index) == (earlier.lists(key, index) or (is_its_key and answer == index))
@@ -152,16 +184,22 @@ spec fn Cursor.has_noted(self, earlier: Cursor, id: Text, answer: Size?, depths:
 }
 
 // Whether the cursor knows what it did earlier, and what became of one more question.
-pub spec fn Cursor.has_learned(self, earlier: Cursor, slot: Slot, value: Value?) -> Bool {
-  (every key: Place {
+pub spec fn Cursor.has_learned(
+  self,
+  form: Form,
+  earlier: Cursor,
+  slot: Slot,
+  value: Value?,
+) -> Bool {
+  (every key: Lookup {
     every fact: Fact {
       @knows(key, fact)
         == (earlier.knows(key, fact)
-          or (slot.place.is_under(key) and passes_on(slot.place, slot.context, value, fact)))
+          or (key.covers(form, slot.place) and passes_on(slot.place, slot.context, value, fact)))
     }
   })
-    and every key: Place {
-      if earlier.is_unsettled(key) or (value is none and slot.place.is_under(key)) {
+    and every key: Lookup {
+      if earlier.is_unsettled(key) or (value is none and key.covers(form, slot.place)) {
         @is_unsettled(key)
       }
     }
@@ -174,23 +212,18 @@ pub spec fn passes_on(place: Place, context: Context?, value: Value?, fact: Fact
     and ((fact.place == place and fact.value == value) or facts.has(fact))
 }
 
-// A question's context comes from the rounds that it shares with those that it depends on.
-pub proof fn looks_in_shared_rounds(cursor: Cursor, form: Form, slot: Slot, context: Context) {
-  require cursor.is_on(form), cursor.is_placed(form), cursor.is_informed(form)
-  require cursor.slot == slot, slot.context == context
+// A question looks for those that it depends on in just the rounds that it means.
+pub proof fn looks_in_shared_rounds(
+  cursor: Cursor,
+  form: Form,
+  slot: Slot,
+  id: Text,
+  other: Place,
+) {
+  require cursor.is_on(form), cursor.is_placed(form), cursor.slot == slot
+  require slot.question.depends_on.has(id)
+  require other.rounds.size == form.scope_of(other.question).size
 
-  claim every id in slot.question.depends_on {
-    not cursor.is_unsettled(form.meaning_of(id, slot.place))
-  }
-
-  claim every fact: Fact {
-    context.has(fact)
-      == any id in slot.question.depends_on { cursor.knows(form.meaning_of(id, slot.place), fact) }
-  }
-
-  prove every id in slot.question.depends_on {
-    cursor.key_for(form, id) == form.meaning_of(id, slot.place)
-  } by {
-    counts_shared_sections(cursor.sections, form, form.find(id) else 0, cursor.position)
-  }
+  claim cursor.key_for(form, id).covers(form, other)
+    == (other.question == id and form.means(slot.place, other))
 }

@@ -20,7 +20,8 @@ pub type Condition =
 // The last three are repeated sections, each driven by the question whose id it has. `for_each` has
 // a round named after each item of an earlier `list` or `many_of`. The others' rounds are named
 // "1", "2" and so on: `times` has as many as an earlier number says, and `while_yes` goes round
-// again whenever a question inside it is answered with yes.
+// again whenever a question inside it is answered with yes. Sections that have the same driver
+// share their rounds.
 pub type Step =
   | ask(Question)
   | when(Condition, List<Step>)
@@ -60,15 +61,39 @@ pub type Opening = when(Condition) | for_each(Text, Kind) | times(Text) | while_
 
 pub type Instruction = ask(Frozen<Question>) | block(Block)
 
-pub type Form { instructions: List<Instruction>, positions: Map<Text, Size> }
+// The sections of one series share their rounds. `driver` is the position of the question that
+// drives them, or of the section itself for a `while_yes`, which shares with none. `nesting` counts
+// the sections around each that have the same driver, so nested ones pair off, outermost first.
+pub data Series { driver: Size, nesting: Size }
+
+// The series of each repeated section around an instruction, outermost first.
+pub type Scope = List<Series>
+
+// How a step sees an earlier question. For each section around that question, it says whether the
+// step means just one round.
+pub type View = List<Bool>
+
+pub type Form {
+  instructions: List<Instruction>,
+  positions: Map<Text, Size>,
+  scopes: List<Frozen<Scope>>,  // This and `views` have an item for each instruction.
+  views: Frozen<List<List<View>>>,
+}
   claim are_nested(@instructions, 0) and are_listed(@instructions, @positions)
+  claim are_scoped(@instructions, @positions, @scopes, 0, [])
+  claim are_viewed(@instructions, @positions, @scopes, @views)
 
 // A `times` lays out all of its rounds as soon as it has its count, so one long number could fill
 // the memory. `max_rounds` limits the top of its range, multiplied by those of the ones around it.
 pub fn Form.new(steps: [Step], max_rounds: Size = 1_000_000) -> Form fails FormError {
   var builder = Builder { max_count: max_rounds }
   builder.add_steps(steps)
-  Form { instructions: builder.instructions, positions: builder.positions }
+  Form {
+    instructions: builder.instructions,
+    positions: builder.positions,
+    scopes: builder.scopes,
+    views: Frozen.of(builder.views),
+  }
 }
 
 internal fn Form.instruction(self, position: Size) -> read Instruction? {
@@ -78,12 +103,19 @@ internal fn Form.instruction(self, position: Size) -> read Instruction? {
 // Returns the position of a question's instruction.
 internal fn Form.find(self, id: Str) -> Size? { @positions.get(id) }
 
+internal fn Form.scope(self, position: Size) -> [Series] { @scopes[position] }
+
+// Returns all the ways in which later steps see the question at a position.
+internal fn Form.views_of(self, position: Size) -> [View] { @views[position] }
+
 type Builder {
   max_count: Int,  // This is what the `times` around the next step leave of `max_rounds`.
   instructions: List<Instruction> = [],
   positions: Map<Text, Size> = Map(),
   kinds: Map<Text, Kind> = Map(),  // The questions so far, which are all that a step may refer to.
-  repeated: Set<Text> = Set(),  // Those in sections that have ended, so they may have many answers.
+  scope: Frozen<Scope> = Frozen.of([]),  // That of the next step.
+  scopes: List<Frozen<Scope>> = [],
+  views: List<List<View>> = [],
 }
 
 fn Builder.add_steps(edit self, steps: [Step]) {
@@ -113,36 +145,38 @@ fn Builder.add_question(edit self, question: Question) {
     fail FormError.repeated_option(question.id)
   }
 
-  for id in question.depends_on { _ = @earlier_kind(id) }
+  for id in question.depends_on { _ = @refer_to(id, @scope) }
   @kinds[question.id] = question.kind
   @positions[question.id] = @instructions.size
-  @instructions.push(:ask(Frozen.of(question)))
+  @push(:ask(Frozen.of(question)))
 }
 
 fn Builder.add_branch(edit self, condition: Condition, body: [Step]) {
   claim if succeeds { @continues(old self) }
 
-  _ = @add_block(:when(@checked(condition)), body)
+  opening = Opening.when(@checked(condition))
+  for id in ids_in(condition) { _ = @refer_to(id, @scope) }
+  @add_block(opening, @scope, body)
 }
 
 fn Builder.add_for_each(edit self, id: Str, body: [Step]) {
   claim if succeeds { @continues(old self) }
 
-  kind = @driver_kind(id)
+  kind = @driver_kind(id, @scope)
   if kind is not (:list | :many_of(_)) { fail FormError.cannot_drive_section(id) }
-  @end_section(@add_block(:for_each(id, kind), body))
+  @add_block(:for_each(id, kind), @scope_inside(@position_of(id)), body)
 }
 
 fn Builder.add_times(edit self, id: Str, body: [Step]) {
   claim if succeeds { @continues(old self) }
 
-  :number(low, high) = @driver_kind(id) else fail FormError.cannot_drive_section(id)
+  :number(low, high) = @driver_kind(id, @scope) else fail FormError.cannot_drive_section(id)
   if low < 0 { fail FormError.cannot_drive_section(id) }
   if high > @max_count { fail FormError.too_many_rounds(id) }
 
   outside = @max_count
   @max_count = outside / max(high, 1)
-  @end_section(@add_block(:times(id), body))
+  @add_block(:times(id), @scope_inside(@position_of(id)), body)
   @max_count = outside
 }
 
@@ -150,33 +184,55 @@ fn Builder.add_times(edit self, id: Str, body: [Step]) {
 fn Builder.add_while_yes(edit self, id: Str, body: [Step]) {
   claim if succeeds { @continues(old self) }
 
-  start = @add_block(:while_yes(id), body)
+  start = @instructions.size
+  inner = @scope_inside(start)
+  @add_block(:while_yes(id), inner, body)
   is_inside = @positions.get(id) is some(position) and position > start
-  if not is_inside or @driver_kind(id) != :yes_no { fail FormError.cannot_drive_section(id) }
-  @end_section(start)
+  if not is_inside or @driver_kind(id, inner) != :yes_no { fail FormError.cannot_drive_section(id) }
 }
 
-// Returns the block's position.
-fn Builder.add_block(edit self, opening: Opening, body: [Step]) -> Size {
+fn Builder.add_block(edit self, opening: Opening, take inner: Frozen<Scope>, body: [Step]) {
+  proved require if opening is :when(_) {
+    inner == @scope
+  } else {
+    is_within(inner, @scope, driver_of(opening, @instructions.size, @positions))
+      and inner.size == @scope.size + 1
+  }
+
   claim if succeeds { @continues(old self) }
 
   start = @instructions.size
-  @instructions.push(:block(Block { opening, end: start }))
+  @push(:block(Block { opening, end: start }))
+  outer = replace(edit @scope, inner)
   @add_steps(body)
+  @scope = outer
   @instructions[start] = :block(Block { opening, end: @instructions.size })
-  start
 }
 
-fn Builder.end_section(edit self, start: Size) {
-  for instruction in @instructions[start..] {
-    if instruction is :ask(question) { @repeated.add(question.id) }
-  }
+fn Builder.push(edit self, take instruction: Instruction) {
+  @instructions.push(instruction)
+  @scopes.push(@scope)
+  @views.push([])
+}
+
+// Returns the scope inside a section that starts at the next step.
+fn Builder.scope_inside(self, driver: Size) -> Frozen<Scope> {
+  series = Series { driver, nesting: @scope.count(outer => outer.driver == driver) }
+  Frozen.of(@scope.value + [series])
 }
 
 // A question can only drive a section if it has at most one answer there.
-fn Builder.driver_kind(self, id: Str) -> Kind {
-  if @repeated.has(id) { fail FormError.cannot_drive_section(id) }
+fn Builder.driver_kind(edit self, id: Str, scope: Frozen<Scope>) -> Kind {
+  if @refer_to(id, scope).has(false) { fail FormError.cannot_drive_section(id) }
   @earlier_kind(id)
+}
+
+// Records how a step in this scope sees an earlier question.
+fn Builder.refer_to(edit self, id: Str, scope: Frozen<Scope>) -> View {
+  position = @position_of(id)
+  view = @scopes[position].map(series => scope.has(series))
+  @views[position].push_unique(view)
+  view
 }
 
 // Returns the condition with its values written as answers are stored. A test that can never pass
@@ -205,10 +261,22 @@ fn Builder.checked(self, condition: Condition) -> Condition {
   }
 }
 
+fn Builder.position_of(self, id: Str) -> Size {
+  @positions.get(id) else fail FormError.not_earlier(id)
+}
+
 fn Builder.earlier_kind(self, id: Str) -> read Kind {
   from self
 
   @kinds.get(id) else fail FormError.not_earlier(id)
+}
+
+fn ids_in(condition: Condition) -> List<Text> {
+  match condition {
+    :equals(id, _) | :includes(id, _) | :at_least(id, _) => [id]
+    :custom(ids, _) => ids
+    :all_of(parts) | :any_of(parts) | :none_of(parts) => parts.flat_map(ids_in)
+  }
 }
 
 fn is_answerable(kind: Kind) -> Bool {
@@ -228,31 +296,27 @@ internal spec fn Form.asks(self, question: Frozen<Question>) -> Bool {
     and asked == question
 }
 
-// The end of the repeated section that starts at a position, or 0 if none does.
-internal spec fn Form.section_end(self, start: Int) -> Int {
-  if @instructions.get(start) is :block(block) and block.opening is not :when(_) {
-    block.end
-  } else {
-    0
+internal spec fn Form.section_end(self, start: Int) -> Int { section_end(@instructions, start) }
+
+internal spec fn Form.scope_at(self, position: Int) -> [Series] {
+  if @scopes.get(position) is some(scope) { scope } else { [] }
+}
+
+internal spec fn Form.views_at(self, position: Int) -> [View] {
+  if @views.get(position) is some(views) { views } else { [] }
+}
+
+// The repeated sections that a question is in.
+internal spec fn Form.scope_of(self, id: Text) -> [Series] { @scope_at(@positions.get(id) else 0) }
+
+// Whether an earlier place is one that its question's id means at this place. It's in this place's
+// own round of each series that they're both in.
+internal spec fn Form.means(self, place: Place, earlier: Place) -> Bool {
+  every depth, series in @scope_of(earlier.question) {
+    if @scope_of(place.question).find(series) is some(own) {
+      earlier.rounds.get(depth) == place.rounds.get(own)
+    }
   }
-}
-
-// The number of repeated sections that are around both of two positions.
-internal spec fn Form.sections_around(self, earlier: Int, later: Int) -> Int {
-  range_list(0, earlier).count(start => @section_end(start) > later)
-}
-
-// The number of repeated sections that a question is in.
-internal spec fn Form.depth_of(self, id: Text) -> Int {
-  position = @positions.get(id) else 0
-  @sections_around(position, position)
-}
-
-// What an earlier question's id means at a place: that question, in the place's own round of each
-// section that they're both in.
-internal spec fn Form.meaning_of(self, id: Text, place: Place) -> Place {
-  depth = @sections_around(@positions.get(id) else 0, @positions.get(place.question) else 0)
-  Place { question: id, rounds: place.rounds.first_items(depth) }
 }
 
 // A value that fits this kind, if any does.
@@ -263,6 +327,24 @@ internal spec fn example(kind: Kind) -> Value {
     :text => :text("")
     :one_of(options) => :text(options.first() else "")
     :many_of(_) | :list => :items([])
+  }
+}
+
+// The `driver` of the series that a block is in, if it's a repeated section.
+spec fn driver_of(opening: Opening, start: Size, positions: Map<Text, Size>) -> Size? {
+  match opening {
+    :for_each(id, _) | :times(id) => positions.get(id)
+    :while_yes(_) => start
+    :when(_) => none
+  }
+}
+
+// The end of the repeated section that starts at a position, or 0 if none does.
+spec fn section_end(instructions: [Instruction], start: Int) -> Int {
+  if instructions.get(start) is :block(block) and block.opening is not :when(_) {
+    block.end
+  } else {
+    0
   }
 }
 
@@ -293,8 +375,67 @@ spec fn are_listed(instructions: [Instruction], positions: Map<Text, Size>) -> B
   }
 }
 
+// Whether a position is outside every section that starts from `first` on.
+spec fn is_outside(instructions: [Instruction], first: Int, at: Int) -> Bool {
+  every start in first..at { section_end(instructions, start) <= at }
+}
+
+// Whether a scope starts with another, and then has a section with this driver.
+spec fn is_within(inner: [Series], outer: [Series], driver: Size?) -> Bool {
+  outer.is_prefix_of(inner)
+    and inner.get(outer.size) is some(series)
+    and series.driver == driver
+    and series.nesting == outer.count(other => other.driver == series.driver)
+}
+
+// Whether each scope from `first` on is `outer`, and then the sections around its instruction.
+spec fn are_scoped(
+  instructions: [Instruction],
+  positions: Map<Text, Size>,
+  scopes: [Frozen<Scope>],
+  first: Int,
+  outer: [Series],
+) -> Bool {
+  scopes.size == instructions.size and every at in first..instructions.size {
+    outer.is_prefix_of(scopes[at])
+      and (scopes[at].size == outer.size or not is_outside(instructions, first, at))
+      and every start in first..at {
+        if instructions[start] is :block(block) and at < section_end(instructions, start) {
+          is_within(scopes[at], scopes[start], driver_of(block.opening, start, positions))
+            and (scopes[at].size == scopes[start].size + 1
+              or not is_outside(instructions, start + 1, at))
+        }
+      }
+  }
+}
+
+spec fn is_view(view: [Bool], earlier: [Series], later: [Series]) -> Bool {
+  view.size == earlier.size and every depth, series in earlier { view[depth] == later.has(series) }
+}
+
+// Whether each question's view of each one that it depends on is recorded.
+spec fn are_viewed(
+  instructions: [Instruction],
+  positions: Map<Text, Size>,
+  scopes: [Frozen<Scope>],
+  views: [List<View>],
+) -> Bool {
+  scopes.size == instructions.size
+    and views.size == instructions.size
+    and every at, instruction in instructions {
+      if instruction is :ask(question) {
+        every id in question.depends_on {
+          positions.get(id) is some(earlier)
+            and earlier < at
+            and any view in views[earlier] { is_view(view, scopes[earlier], scopes[at]) }
+        }
+      }
+    }
+}
+
 spec fn Builder.is_sound(self) -> Bool {
   are_listed(@instructions, @positions)
+    and are_viewed(@instructions, @positions, @scopes, @views)
     and (every id: Text { @kinds.has(id) == @positions.has(id) })
     and every _, at in @positions { at < @instructions.size }
 }
@@ -306,5 +447,11 @@ spec fn Builder.continues(self, earlier: Builder) -> Bool {
       identical(@instructions[at], instruction)
     })
     and are_nested(@instructions, earlier.instructions.size)
-    and (@is_sound() or not earlier.is_sound())
+    and (every id, at in earlier.positions { @positions.get(id) == at } or not earlier.is_sound())
+    and @scope == earlier.scope
+    and earlier.scopes.is_prefix_of(@scopes)
+    and if earlier.is_sound() {
+      @is_sound()
+        and are_scoped(@instructions, @positions, @scopes, earlier.instructions.size, @scope)
+    }
 }

@@ -96,7 +96,7 @@ pub fn Interview.stops(self) -> [Stop] {
 
   // Nor does one lack an answer that its question depends on.
   claim every at, stop in result {
-    every other in result[..at] { stop.takes_account_of(other) }
+    every other in result[..at] { stop.takes_account_of(@form, other) }
   } by {
     route.context_is_complete(@form, @route, at)
   }

@@ -2,7 +2,7 @@
 
 part route_lemmas
 
-import ./cursor { Cursor, looks_in_shared_rounds, passes_on }
+import ./cursor { Cursor, Lookup, looks_in_shared_rounds, passes_on }
 import ./form { Form, Question }
 import ./gaps { Gap }
 import ./memory { Context, Memory, Status }
@@ -24,9 +24,10 @@ pub fn retrace(form: Form, memory: Memory) -> Route {
     invariant identical(replayed(form, stops), some(cursor))
     invariant if all_stand(stops) { cursor.is_clear() and cursor.can_ask() }
     invariant waits_only_for_earlier(stops)
+    invariant every stop in stops { stop.is_on(form) }
 
     // Each context comes out right because the cursor knows what became of just these stops.
-    invariant cursor.is_placed(form) and cursor.is_informed(form) and has_met(cursor, stops)
+    invariant cursor.is_placed(form) and cursor.is_informed(form) and has_met(form, cursor, stops)
 
     spec earlier = stops
     spec before = cursor
@@ -69,7 +70,7 @@ pub spec fn Route.is_on(self, form: Form) -> Bool {
 spec fn Stop.is_on(self, form: Form) -> Bool {
   form.asks(@question)
     and @place.question == @question.id
-    and @place.rounds.size == form.depth_of(@question.id)
+    and @place.rounds.size == form.scope_of(@question.id).size
 }
 
 // Whether each context has just the answers that its question depends on, and their own contexts.
@@ -90,10 +91,9 @@ spec fn Stop.has_right_context(self, form: Form, earlier: [Stop]) -> Bool {
     }
 }
 
-// Whether the other question is one that this one names, and isn't in another round of its section.
+// Whether the other question is one that this one names, and isn't in another round of its series.
 spec fn Stop.depends_on(self, form: Form, other: Stop) -> Bool {
-  @question.depends_on.has(other.place.question)
-    and other.place.is_under(form.meaning_of(other.place.question, @place))
+  @question.depends_on.has(other.place.question) and form.means(@place, other.place)
 }
 
 spec fn Stop.passes_on(self, fact: Fact) -> Bool {
@@ -108,11 +108,9 @@ pub spec fn stands_in(stops: [Stop], fact: Fact) -> Bool {
 }
 
 // Whether this stop's context has the other's answer, if it has a context and names that question.
-// It says nothing of two that are in different rounds.
-pub spec fn Stop.takes_account_of(self, other: Stop) -> Bool {
-  if @context is some(context)
-      and @question.depends_on.has(other.question.id)
-      and other.place.is_in_line_with(@place) {
+// It says nothing of two that are in different rounds of one series.
+pub spec fn Stop.takes_account_of(self, form: Form, other: Stop) -> Bool {
+  if @context is some(context) and @depends_on(form, other) {
     other.status is :stands(value) and context.has(Fact { place: other.place, value })
   }
 }

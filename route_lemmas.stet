@@ -60,34 +60,42 @@ proof fn agree_up_to(
 }
 
 // Whether a cursor knows what became of these stops, and of no others.
-spec fn has_met(cursor: Cursor, stops: [Stop]) -> Bool {
-  (every key: Place {
+spec fn has_met(form: Form, cursor: Cursor, stops: [Stop]) -> Bool {
+  (every key: Lookup {
     every fact: Fact {
       cursor.knows(key, fact)
-        == any stop in stops { stop.place.is_under(key) and stop.passes_on(fact) }
+        == any stop in stops { key.covers(form, stop.place) and stop.passes_on(fact) }
     }
   })
-    and every key: Place {
+    and every key: Lookup {
       every stop in stops {
-        stop.status is :stands(_) or not stop.place.is_under(key) or cursor.is_unsettled(key)
+        stop.status is :stands(_) or not key.covers(form, stop.place) or cursor.is_unsettled(key)
       }
     }
 }
 
 proof fn takes_one_step(form: Form, earlier: [Stop], stop: Stop, before: Cursor, after: Cursor) {
   require before.is_on(form), before.is_placed(form), before.is_informed(form)
-  require has_met(before, earlier), are_contexts_right(form, earlier)
+  require has_met(form, before, earlier), are_contexts_right(form, earlier)
+  require every other in earlier { other.is_on(form) }
   require before.slot is some(slot)
     and slot.question == stop.question
     and slot.place == stop.place
     and slot.context == stop.context
-    and after.has_learned(before, slot, stop.status.value())
+    and after.has_learned(form, before, slot, stop.status.value())
 
-  claim has_met(after, earlier + [stop])
+  claim has_met(form, after, earlier + [stop])
   claim are_contexts_right(form, earlier + [stop])
 
-  if before.slot is some(slot) and slot.context is some(context) {
-    looks_in_shared_rounds(before, form, slot, context)
+  if before.slot is some(slot) {
+    prove every id in stop.question.depends_on {
+      every other in earlier {
+        before.key_for(form, id).covers(form, other.place)
+          == (other.place.question == id and form.means(stop.place, other.place))
+      }
+    } by {
+      looks_in_shared_rounds(before, form, slot, id, other.place)
+    }
   }
 
   prove stop.has_right_context(form, earlier)
@@ -118,13 +126,7 @@ pub proof fn context_is_complete(form: Form, route: Route, at: Int) {
   require 0 <= at < route.stops.size
 
   spec stop = route.stops[at]
-  claim every other in route.stops[..at] { stop.takes_account_of(other) }
+  claim every other in route.stops[..at] { stop.takes_account_of(form, other) }
 
   prove stop.is_on(form) and stop.has_right_context(form, route.stops[..at])
-  prove every other in route.stops[..at] { stop.takes_account_of(other) } by {
-    prove other.is_on(form)
-    if stop.question.depends_on.has(other.question.id) and other.place.is_in_line_with(stop.place) {
-      prove form.meaning_of(other.question.id, stop.place).rounds.size <= other.place.rounds.size
-    }
-  }
 }

@@ -74,17 +74,6 @@ pub fn are_distinct(items: [Text]) -> Bool { Set.of(items).size == items.size }
 // outermost first.
 pub data Place { question: Text, rounds: List<Text> = [] }
 
-// Whether this is the same question as another place, in that one's rounds or somewhere inside
-// them.
-internal spec fn Place.is_under(self, outer: Place) -> Bool {
-  @question == outer.question and outer.rounds.is_prefix_of(@rounds)
-}
-
-// Whether two places are in the same round, or one's round is inside the other's.
-internal spec fn Place.is_in_line_with(self, other: Place) -> Bool {
-  @rounds.is_prefix_of(other.rounds) or other.rounds.is_prefix_of(@rounds)
-}
-
 pub Place is Ordered
 pub Place is Json
 
