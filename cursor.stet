@@ -3,7 +3,7 @@
 
 part cursor_lemmas
 
-import ./form { Block, Condition, Form, Question, Series, View }
+import ./form { Block, Condition, Form, Question, Series, View, is_view }
 import ./gaps { Gap }
 import ./memory { Context }
 import ./values { Fact, Kind, Place, Value }
@@ -142,6 +142,10 @@ fn Cursor.enter(edit self, form: Form, block: Block) {
   claim @has_only_moved(old self)
   claim if (old self).is_strictly_inside(form, old @position) { @is_inside(form, @position) }
   claim if (old self).is_clear() { @is_clear() }
+
+  proof if @is_strictly_inside(form, @position) {
+    has_scope_of_sections(@sections, form, @position)
+  }
 
   plan: Plan = match block.opening {
     :when(condition) => {

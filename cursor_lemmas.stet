@@ -60,6 +60,45 @@ pub spec fn Cursor.is_placed(self, form: Form) -> Bool {
   }
 }
 
+// The form's scope at a position has a series for each section that's open there.
+proof fn has_scope_of_sections(sections: [Section], form: Form, position: Int) {
+  require surround(sections, form, position), every section in sections { position < section.end }
+  require form.instruction(position) is not none
+
+  claim form.scope_at(position).size == sections.size
+}
+
+// A section that's around two positions is at the same depth in both scopes, and only there.
+proof fn pairs_with_itself(sections: [Section], form: Form, earlier: Int, later: Int, depth: Int) {
+  require surround(sections, form, later), every section in sections { later < section.end }
+  require 0 <= earlier <= later
+  require 0 <= depth < sections.count(section => section.start < earlier)
+
+  claim form.scope_at(earlier).get(depth) is some(series)
+    and form.scope_at(later).find(series) == depth
+
+  counts_a_prefix(sections, earlier, depth)
+  spec start = sections[depth].start
+  prove start < earlier
+  form.starts_series(start, earlier)
+  form.starts_series(start, later)
+}
+
+proof fn counts_a_prefix(sections: [Section], earlier: Int, depth: Int) {
+  require every later in 0..sections.size {
+    every at in 0..later { sections[at].start < sections[later].start }
+  }
+
+  require 0 <= depth < sections.count(section => section.start < earlier)
+  decreases sections.size
+
+  claim sections[depth].start < earlier
+
+  if depth < sections.size - 1 and sections[sections.size - 1].start >= earlier {
+    counts_a_prefix(sections[..sections.size - 1], earlier, depth)
+  }
+}
+
 // Contexts
 
 // How many of the open sections are around an earlier position too.
@@ -226,4 +265,34 @@ pub proof fn looks_in_shared_rounds(
 
   claim cursor.key_for(form, id).covers(form, other)
     == (other.question == id and form.means(slot.place, other))
+
+  spec position = form.find(id) else 0
+  spec key = cursor.key_for(form, id)
+  spec earlier = form.scope_at(position)
+  spec own = form.scope_at(cursor.position)
+  prove form.find(id) == position and position < cursor.position
+  prove form.scope_of(slot.place.question) == own
+  prove key.position == position and key.rounds.size == earlier.size
+  prove every depth, series in earlier {
+    key.rounds[depth] == if own.find(series) is some(at) { cursor.rounds.get(at) } else { none }
+  } by {
+    if depth < cursor.around_both(position) {
+      pairs_with_itself(cursor.sections, form, position, cursor.position, depth)
+    }
+  }
+
+  prove every depth, series in earlier { (key.rounds[depth] is not none) == own.has(series) }
+  if form.find(other.question) == position {
+    prove other.question == id
+    prove any view in form.views_at(position) { is_view(view, earlier, own) }
+    prove every view in form.views_at(position) {
+      if is_view(view, earlier, own) and form.means(slot.place, other) {
+        is_seen_as(other.rounds, view, key.rounds)
+      }
+    }
+
+    prove every view in form.views_at(position) {
+      if is_seen_as(other.rounds, view, key.rounds) { form.means(slot.place, other) }
+    }
+  }
 }

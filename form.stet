@@ -80,8 +80,12 @@ pub type Form {
   views: Frozen<List<List<View>>>,
 }
   claim are_nested(@instructions, 0) and are_listed(@instructions, @positions)
+  claim every id, at in @positions {
+    @instructions.get(at) is :ask(question) and question.id == id
+  }
   claim are_scoped(@instructions, @positions, @scopes, 0, [])
   claim are_viewed(@instructions, @positions, @scopes, @views)
+  claim every scope in @scopes { is_numbered(scope) }
 
 // A `times` lays out all of its rounds as soon as it has its count, so one long number could fill
 // the memory. `max_rounds` limits the top of its range, multiplied by those of the ones around it.
@@ -122,17 +126,24 @@ fn Builder.add_steps(edit self, steps: [Step]) {
   claim if succeeds { @continues(old self) }
 
   for step in steps {
+    invariant @continues(old self)
+
+    spec before = self
     match step {
       :ask(question) => @add_question(question)
       :when(condition, body) => @add_branch(condition, body)
       :either(condition, body, otherwise) => {
         @add_branch(condition, body)
+        spec between = self
         @add_branch(:none_of([condition]), otherwise)
+        proof continues_twice(before, between, self)
       }
       :for_each(id, body) => @add_for_each(id, body)
       :times(id, body) => @add_times(id, body)
       :while_yes(id, body) => @add_while_yes(id, body)
     }
+
+    proof continues_twice(old self, before, self)
   }
 }
 
@@ -145,7 +156,13 @@ fn Builder.add_question(edit self, question: Question) {
     fail FormError.repeated_option(question.id)
   }
 
-  for id in question.depends_on { _ = @refer_to(id, @scope) }
+  for done, id in question.depends_on {
+    invariant @has_only_more_views(old self)
+    invariant every earlier in question.depends_on[..done] { @sees(earlier, @scope) }
+
+    _ = @refer_to(id, @scope)
+  }
+
   @kinds[question.id] = question.kind
   @positions[question.id] = @instructions.size
   @push(:ask(Frozen.of(question)))
@@ -197,6 +214,7 @@ fn Builder.add_block(edit self, opening: Opening, take inner: Frozen<Scope>, bod
   } else {
     is_within(inner, @scope, driver_of(opening, @instructions.size, @positions))
       and inner.size == @scope.size + 1
+      and (is_numbered(inner) or not is_numbered(@scope))
   }
 
   claim if succeeds { @continues(old self) }
@@ -217,6 +235,8 @@ fn Builder.push(edit self, take instruction: Instruction) {
 
 // Returns the scope inside a section that starts at the next step.
 fn Builder.scope_inside(self, driver: Size) -> Frozen<Scope> {
+  claim if is_numbered(@scope) { is_numbered(result) }
+
   series = Series { driver, nesting: @scope.count(outer => outer.driver == driver) }
   Frozen.of(@scope.value + [series])
 }
@@ -229,6 +249,9 @@ fn Builder.driver_kind(edit self, id: Str, scope: Frozen<Scope>) -> Kind {
 
 // Records how a step in this scope sees an earlier question.
 fn Builder.refer_to(edit self, id: Str, scope: Frozen<Scope>) -> View {
+  claim @has_only_more_views(old self)
+  claim if succeeds { @sees(id, scope) }
+
   position = @position_of(id)
   view = @scopes[position].map(series => scope.has(series))
   @views[position].push_unique(view)
@@ -319,6 +342,18 @@ internal spec fn Form.means(self, place: Place, earlier: Place) -> Bool {
   }
 }
 
+// A section's series is in the scope of all that's inside it, and differs from those around it.
+internal proof fn Form.starts_series(self, start: Int, at: Int) {
+  require 0 <= start < at < @section_end(start)
+
+  spec outer = @scope_at(start)
+  claim @scope_at(at).get(outer.size) is some(series)
+    and @scope_at(start + 1).get(outer.size) == series
+    and @scope_at(at).find(series) == outer.size
+
+  prove is_numbered(@scope_at(at))
+}
+
 // A value that fits this kind, if any does.
 internal spec fn example(kind: Kind) -> Value {
   match kind {
@@ -388,6 +423,13 @@ spec fn is_within(inner: [Series], outer: [Series], driver: Size?) -> Bool {
     and series.nesting == outer.count(other => other.driver == series.driver)
 }
 
+// Whether each series has a higher `nesting` than those before it that have its driver.
+spec fn is_numbered(scope: [Series]) -> Bool {
+  (every series in scope {
+    series.nesting < scope.count(other => other.driver == series.driver)
+  }) and every depth, series in scope { not scope[..depth].has(series) }
+}
+
 // Whether each scope from `first` on is `outer`, and then the sections around its instruction.
 spec fn are_scoped(
   instructions: [Instruction],
@@ -409,7 +451,7 @@ spec fn are_scoped(
   }
 }
 
-spec fn is_view(view: [Bool], earlier: [Series], later: [Series]) -> Bool {
+internal spec fn is_view(view: [Bool], earlier: [Series], later: [Series]) -> Bool {
   view.size == earlier.size and every depth, series in earlier { view[depth] == later.has(series) }
 }
 
@@ -436,8 +478,29 @@ spec fn are_viewed(
 spec fn Builder.is_sound(self) -> Bool {
   are_listed(@instructions, @positions)
     and are_viewed(@instructions, @positions, @scopes, @views)
+    and is_numbered(@scope)
+    and (every scope in @scopes { is_numbered(scope) })
+    and (every id, at in @positions {
+      @instructions.get(at) is :ask(question) and question.id == id
+    })
     and (every id: Text { @kinds.has(id) == @positions.has(id) })
     and every _, at in @positions { at < @instructions.size }
+}
+
+// Whether the view that a step in this scope has of an earlier question is recorded.
+spec fn Builder.sees(self, id: Text, scope: [Series]) -> Bool {
+  @positions.get(id) is some(at)
+    and at < @views.size
+    and at < @scopes.size
+    and any view in @views[at] { is_view(view, @scopes[at], scope) }
+}
+
+spec fn Builder.has_only_more_views(self, earlier: Builder) -> Bool {
+  identical(self, Builder { ..earlier, views: @views })
+    and @views.size == earlier.views.size
+    and every at, views in earlier.views {
+      every view in views { @views[at].has(view) }
+    }
 }
 
 // Whether whole steps have been added, and nothing else.
@@ -454,4 +517,15 @@ spec fn Builder.continues(self, earlier: Builder) -> Bool {
       @is_sound()
         and are_scoped(@instructions, @positions, @scopes, earlier.instructions.size, @scope)
     }
+}
+
+proof fn continues_twice(first: Builder, second: Builder, third: Builder) {
+  require second.continues(first), third.continues(second)
+
+  claim third.continues(first)
+
+  spec (start, middle) = (first.instructions.size, second.instructions.size)
+  prove every at in start..middle {
+    section_end(third.instructions, at) == section_end(second.instructions, at) <= middle
+  }
 }
