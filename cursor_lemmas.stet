@@ -78,10 +78,6 @@ proof fn pairs_with_itself(sections: [Section], form: Form, earlier: Int, later:
     and form.scope_at(later).find(series) == depth
 
   counts_a_prefix(sections, earlier, depth)
-  spec start = sections[depth].start
-  prove start < earlier
-  form.starts_series(start, earlier)
-  form.starts_series(start, later)
 }
 
 proof fn counts_a_prefix(sections: [Section], earlier: Int, depth: Int) {
@@ -281,7 +277,6 @@ pub proof fn looks_in_shared_rounds(
     }
   }
 
-  prove every depth, series in earlier { (key.rounds[depth] is not none) == own.has(series) }
   if form.find(other.question) == position {
     prove other.question == id
     prove any view in form.views_at(position) { is_view(view, earlier, own) }

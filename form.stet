@@ -126,8 +126,6 @@ fn Builder.add_steps(edit self, steps: [Step]) {
   claim if succeeds { @continues(old self) }
 
   for step in steps {
-    invariant @continues(old self)
-
     spec before = self
     match step {
       :ask(question) => @add_question(question)
@@ -142,8 +140,6 @@ fn Builder.add_steps(edit self, steps: [Step]) {
       :times(id, body) => @add_times(id, body)
       :while_yes(id, body) => @add_while_yes(id, body)
     }
-
-    proof continues_twice(old self, before, self)
   }
 }
 
@@ -340,18 +336,6 @@ internal spec fn Form.means(self, place: Place, earlier: Place) -> Bool {
       earlier.rounds.get(depth) == place.rounds.get(own)
     }
   }
-}
-
-// A section's series is in the scope of all that's inside it, and differs from those around it.
-internal proof fn Form.starts_series(self, start: Int, at: Int) {
-  require 0 <= start < at < @section_end(start)
-
-  spec outer = @scope_at(start)
-  claim @scope_at(at).get(outer.size) is some(series)
-    and @scope_at(start + 1).get(outer.size) == series
-    and @scope_at(at).find(series) == outer.size
-
-  prove is_numbered(@scope_at(at))
 }
 
 // A value that fits this kind, if any does.

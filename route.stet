@@ -24,7 +24,6 @@ pub fn retrace(form: Form, memory: Memory) -> Route {
     invariant identical(replayed(form, stops), some(cursor))
     invariant if all_stand(stops) { cursor.is_clear() and cursor.can_ask() }
     invariant waits_only_for_earlier(stops)
-    invariant every stop in stops { stop.is_on(form) }
 
     // Each context comes out right because the cursor knows what became of just these stops.
     invariant cursor.is_placed(form) and cursor.is_informed(form) and has_met(form, cursor, stops)

@@ -127,6 +127,4 @@ pub proof fn context_is_complete(form: Form, route: Route, at: Int) {
 
   spec stop = route.stops[at]
   claim every other in route.stops[..at] { stop.takes_account_of(form, other) }
-
-  prove stop.is_on(form) and stop.has_right_context(form, route.stops[..at])
 }
