@@ -80,6 +80,32 @@ test "a question from a section that has ended can't drive another" {
   expect Form(earlier + [Step.for_each("items", [])]) fails :cannot_drive_section("items")
 }
 
+fn nested(drivers: [Str], take body: List<Step>) -> List<Step> {
+  for driver in reverse drivers { body = [:for_each(driver, body)] }
+  body
+}
+
+fn counted_after(around_count: [Str], around_section: [Str]) -> List<Step> {
+  [ask("pets", :list), ask("years", :list)]
+    + nested(around_count, [ask("count", :number(0, 3))])
+    + nested(around_section, [:times("count", [])])
+}
+
+test "a question drives a later section just where every section around it is matched" {
+  expect Form(counted_after(["pets"], ["years", "pets"])) succeeds
+  expect Form(counted_after(["years", "pets"], ["pets", "years"])) succeeds
+  expect Form(counted_after(["pets", "pets"], ["pets", "years", "pets"])) succeeds
+
+  expect Form(counted_after(["pets"], ["years"])) fails :cannot_drive_section("count")
+  expect Form(counted_after(["years", "pets"], ["pets"])) fails :cannot_drive_section("count")
+  expect Form(counted_after(["pets", "pets"], ["pets"])) fails :cannot_drive_section("count")
+}
+
+test "a while_yes can't be driven from a section inside it, even one with the driver of one outside" {
+  again = Step.while_yes("more", nested(["pets"], [ask("more", :yes_no)]))
+  expect Form([ask("pets", :list)] + nested(["pets"], [again])) fails :cannot_drive_section("more")
+}
+
 test "a question just before a while_yes can't drive it, since one yes would never end it" {
   expect Form([ask("more", :yes_no), :while_yes("more", [ask("a")])]) fails :cannot_drive_section(
     "more"

@@ -155,6 +155,28 @@ test "a later section waits while it's undecided whether the earlier one is take
   expect interview.is_route_known()
 }
 
+test "a section that's undecided for one pet doesn't hold up another's" {
+  var interview = Interview(Form([
+    ask("pets", "", :list),
+    :for_each("pets", [ask("toys", "", :list), :for_each("toys", [ask("color", "", :text)])]),
+    :for_each("pets", [
+      :for_each("toys", [ask("shade", "", :text, depends_on: ["color"])]),
+      ask("favorite", "", :text, depends_on: ["color"]),
+    ]),
+  ]))
+
+  interview.answer(at("pets"), :items(["Rex", "Tom"]))
+  interview.answer(at("toys", ["Tom"]), :items(["ball", "mouse"]))
+  interview.answer(at("color", ["Tom", "ball"]), :text("red"))
+  expect outline(interview)
+    == "pets=Rex, Tom toys[Rex]? toys[Tom]=ball, mouse color[Tom][ball]=red color[Tom][mouse]? "
+      + "favorite[Rex]… shade[Tom][ball]? shade[Tom][mouse]… favorite[Tom]…"
+
+  interview.answer(at("color", ["Tom", "mouse"]), :text("gray"))
+  expect context_at(interview, at("favorite", ["Tom"]))
+    == "color[Tom][ball] = red, color[Tom][mouse] = gray"
+}
+
 test "an answer that was saved with every pet's kind in its context needs confirming" {
   rex = `{"place":{"question":"kind","rounds":["Rex"]},"value":{"text":"dog"}}`
   tom = `{"place":{"question":"kind","rounds":["Tom"]},"value":{"text":"cat"}}`
