@@ -1,7 +1,7 @@
 # Notes
 
 ## Open questions about the spec
-- **Should two sections over the same list share their rounds?** They don't. In a second `for_each` over the pets, a test that the first one's `kind` is "dog" passes for every pet if any is a dog. The alternative is to match the rounds by item.
+None.
 
 ## Rules that must always hold
 1. What I submit has an answer to every question on my current route, and nothing from a branch that I left.
@@ -10,6 +10,8 @@
 4. Changing one answer never erases another, and an answer counts again when its circumstances return.
 5. A preview tells me what the change would really do, and changes nothing.
 6. An answer that's refused changes nothing, and there's always a next question that I can answer until I can submit.
+7. When I go through the same people again, a question or a branch that refers to the earlier section goes by that person's own answers there, and not by anyone else's.
+8. Sharing rounds makes no difference to a form in which no two sections have the same driver, either in what it does or in its speed.
 
 ## Other rules
 The owner has decided these five:
@@ -25,11 +27,12 @@ The rest:
 - The choices of a `many_of` are stored and submitted sorted, so their order is never a change, but its rounds follow the order of the options. The order of a `list` is part of its value.
 - Texts are compared exactly, and may be empty. Renaming an item starts a new round, and the old round's answers go dormant.
 - A question that the route skipped fails `equals`, `includes` and `at_least`, and ends a `while_yes`. It's absent from a context, which differs from having any answer.
-- After a section, one of those tests passes if any round's answer does, but it's undecided until all the rounds' answers stand.
+- Where an id means several rounds, one of those tests passes if any round's answer does, but it's undecided until all of those answers stand. A question or a branch waits for no other round.
 - `all_of`, `any_of` and `none_of` are decided as soon as one part decides them.
 - A question can't refer to an earlier round of its own section.
 - An answer inside an undecided branch or section is on hold, even if something else would keep it off the route or stop it from counting.
 - Confirming an answer that already stands is refused.
 - Saved JSON is trusted to be what `json.encode` wrote. If it's edited to have two answers for one context, only the first can stand, and a place with an empty list of answers still has a fate.
 - A preview lists only the places that would join the route, whose fate changes, or where another stored answer would stand, and never the changed place itself. A dormant answer that would go on hold but stay off the route isn't listed, and nor is a question that would leave the route without ever having been answered.
+- An answer that was saved under a wider context than its question now has, such as every pet's kind, needs confirming like any other from another context.
 - Under a revised form, answers are matched by question id and rounds. One that no longer fits its question is kept, but neither counts nor is offered, and a waiting question that has only such answers is unanswered, not on hold. If a `list` becomes a `many_of`, an answer that fits but isn't sorted needs confirming, which sorts it. Rewording a question changes nothing, so give it a new id if its meaning changes.
