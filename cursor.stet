@@ -236,6 +236,8 @@ fn Cursor.answers_to(self, form: Form, id: Str) -> List<Size>? {
   position = form.find(id) else panic("a form only refers to its own questions")
   around_both = @sections.count(section => section.start < position)
   (earlier, own) = (form.scope(position), form.scope(@position))
+
+  // A section that's around both matches itself, so only the others have to be searched for.
   rounds = List.filled_by(earlier.size, depth => {
     matched = if depth < around_both { some(depth) } else { own.find(earlier[depth]) }
     matched.map(at => @rounds[at])

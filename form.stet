@@ -76,8 +76,8 @@ pub type View = List<Bool>
 pub type Form {
   instructions: List<Instruction>,
   positions: Map<Text, Size>,
-  scopes: List<Frozen<Scope>>,  // This and `views` have an item for each instruction.
-  views: Frozen<List<List<View>>>,
+  scopes: List<Frozen<Scope>>,      // The scope of each instruction.
+  views: Frozen<List<List<View>>>,  // For each instruction, the views that later steps have of it.
 }
   claim are_nested(@instructions, 0) and are_listed(@instructions, @positions)
   claim every id, at in @positions {
@@ -109,7 +109,6 @@ internal fn Form.find(self, id: Str) -> Size? { @positions.get(id) }
 
 internal fn Form.scope(self, position: Size) -> [Series] { @scopes[position] }
 
-// Returns all the ways in which later steps see the question at a position.
 internal fn Form.views_of(self, position: Size) -> [View] { @views[position] }
 
 type Builder {
@@ -407,7 +406,7 @@ spec fn is_within(inner: [Series], outer: [Series], driver: Size?) -> Bool {
     and series.nesting == outer.count(other => other.driver == series.driver)
 }
 
-// Whether each series has a higher `nesting` than those before it that have its driver.
+// Whether no series comes twice, and the next `nesting` for each driver is still free.
 spec fn is_numbered(scope: [Series]) -> Bool {
   (every series in scope {
     series.nesting < scope.count(other => other.driver == series.driver)
