@@ -266,8 +266,15 @@ fn Cursor.is_in_gap(self, key: Lookup, open_count: Size) -> Bool {
 fn Cursor.context_of(self, form: Form, question: Question) -> Context? {
   claim if @is_sound() { @gives_context(form, question, result) }
 
-  var facts = @facts(try @basis_of(form, question))
+  basis = try @basis_of(form, question)
+  var facts = @facts(basis)
   facts.sort_with((a, b) => a.place < b.place)
+
+  // Sorting leaves just the facts of the basis.
+  prove every fact: Fact {
+    facts.has(fact) == any at, settled in @settled { settled.fact == fact and basis.has(at) }
+  }
+
   facts
 }
 
