@@ -1,7 +1,8 @@
 # Notes
 
 ## Open questions about the spec
-None.
+- Are a counted section's rounds "on the route" while a branch skips the section? For now they are, from 1 to the standing count. Putting back has to count them that way, since a removal can itself close the branch.
+- Where does a round go back to in an "add another" section that's off the route? For now round 1 takes its old number, and any other is refused, since the yes before it can't be given.
 
 ## Rules that must always hold
 1. What I submit has an answer to every question on my current route, and nothing from a branch that I left.
@@ -12,6 +13,8 @@ None.
 6. An answer that's refused changes nothing, and there's always a next question that I can answer until I can submit.
 7. When I go through the same people again, a question or a branch that refers to the earlier section goes by that person's own answers there, and not by anyone else's.
 8. Sharing rounds makes no difference to a form in which no two sections have the same driver, either in what it does or in its speed.
+9. After I remove, put back or rename someone, every answer still belongs to the person that I gave it for, and nobody's details are erased.
+10. If I remove someone and put them straight back, or rename them and rename them straight back, everything is exactly as it was.
 
 ## Other rules
 The owner has decided these five:
@@ -25,7 +28,7 @@ The rest:
 - Where several earlier answers could be offered, the one whose context has most answers in common with the present one is. In a tie, it's the one whose context was first answered in later.
 - A new answer replaces the old one from the same context. That old value is the only thing that's ever forgotten.
 - The choices of a `many_of` are stored and submitted sorted, so their order is never a change, but its rounds follow the order of the options. The order of a `list` is part of its value.
-- Texts are compared exactly, and may be empty. Renaming an item starts a new round, and the old round's answers go dormant.
+- Texts are compared exactly, and may be empty. Answering a list with an item spelled differently starts a new round, and the old round's answers go dormant. Only the `:rename` edit takes them along.
 - A question that the route skipped fails `equals`, `includes` and `at_least`, and ends a `while_yes`. It's absent from a context, which differs from having any answer.
 - Where an id means several rounds, one of those tests passes if any round's answer does, but it's undecided until all of those answers stand. A question or a branch waits for no other round.
 - `all_of`, `any_of` and `none_of` are decided as soon as one part decides them.
@@ -36,3 +39,8 @@ The rest:
 - A preview lists only the places that would join the route, whose fate changes, or where another stored answer would stand, and never the changed place itself. A dormant answer that would go on hold but stay off the route isn't listed, and nor is a question that would leave the route without ever having been answered.
 - An answer that was saved under a wider context than its question now has, such as every pet's kind, needs confirming like any other from another context.
 - Under a revised form, answers are matched by question id and rounds. One that no longer fits its question is kept, but neither counts nor is offered, and a waiting question that has only such answers is unanswered, not on hold. If a `list` becomes a `many_of`, an answer that fits but isn't sorted needs confirming, which sorts it. Rewording a question changes nothing, so give it a new id if its meaning changes.
+- A removed round is named "removed #1", or by the next such name that nothing stored uses. Its answers are dormant, and never on hold.
+- A list that drives no section can't have an item renamed, and nor can a `many_of`. Renaming an item to its own name is refused, as that name is in use.
+- A returning round displaces every later one, so its own yes/no becomes yes if any of those is on the route or has an answer on hold.
+- The preview of a removal lists dormant answers among those that it takes away, but not those that another removal has already taken. The preview of putting back treats the returning answers as dormant ones, so it doesn't list those that stay off the route. It lists the round's own yes/no unless it changes that answer.
+- Under a revised form, an edit leaves a place as it is if the form no longer has its question, or has it inside more or fewer sections. The contexts of the answers there still follow the edit. If a revision moves a question into a section over a list, a removed round's name is taken for an item's, as any other round's is.
