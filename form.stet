@@ -107,6 +107,15 @@ internal fn Form.instruction(self, position: Size) -> read Instruction? {
 // Returns the position of a question's instruction.
 internal fn Form.find(self, id: Str) -> Size? { @positions.get(id) }
 
+// Returns the position of the first repeated section that a question drives.
+internal fn Form.first_section_driven_by(self, id: Str) -> Size? {
+  @instructions.find_where(instruction => {
+    instruction is :block(block)
+      and block.opening is (:for_each(driver, _) | :times(driver) | :while_yes(driver))
+      and driver == id
+  })
+}
+
 internal fn Form.scope(self, position: Size) -> [Series] { @scopes[position] }
 
 internal fn Form.views_of(self, position: Size) -> [View] { @views[position] }

@@ -1,6 +1,8 @@
 // Keeps each answer with the context that it was given in, and decides what it's worth in another.
 
 import json { Json }
+import ./form { Form }
+import ./sections { Move }
 import ./values { Fact, Kind, Place, Value }
 
 // The earlier answers that a question's meaning depends on, sorted by place.
@@ -73,6 +75,31 @@ internal fn Memory.store(edit self, place: Place, context: Context, value: Value
   } else {
     answers.push(Answer { value, context })
   }
+}
+
+// Visits each answer, and each fact in its context.
+internal fn Memory.each_fact(self, visit: fn(Place, Value)) {
+  for place, answers in @answers {
+    for answer in answers {
+      visit(place, answer.value)
+      for fact in answer.context { visit(fact.place, fact.value) }
+    }
+  }
+}
+
+// Returns the same answers, in the same order, under the names that an edit gives their rounds.
+internal fn Memory.moved(self, form: Form, move: Move) -> Memory {
+  var moved = Map<Place, List<Answer>>()
+  for place, answers in @answers {
+    new_place = move.place(form, place)
+    if moved.has(new_place) { panic("an edit never gives two rounds the same name") }
+    moved[new_place] = answers.map(answer => Answer {
+      value: move.value(place, answer.value),
+      context: move.context(form, answer.context),
+    })
+  }
+
+  Memory { answers: moved }
 }
 
 // This is `store` as a claim can call it. To a proof, it's none if the call doesn't return.

@@ -3,6 +3,7 @@
 
 pub module
 
+import ./edits
 import ./fates
 import ./form
 import ./memory
@@ -28,6 +29,9 @@ pub type Memory = memory.Memory
 pub type Stop = route.Stop
 pub type Fate = fates.Fate
 pub type Preview = fates.Preview
+
+pub type Edit = edits.Edit
+pub type EditRefusal = edits.EditRefusal
 
 // A step that asks a question. `depends_on` has the ids of the earlier questions that give it its
 // meaning.
@@ -256,6 +260,16 @@ pub fn Interview.confirm(edit self, place: Place) fails Refusal {
     :waiting => fail :waiting(place)
     :stands(_) | :unanswered => fail :nothing_to_confirm(place)
   }
+}
+
+// Removes, puts back or renames a round, in all that's stored.
+pub fn Interview.apply(edit self, change: Edit) fails EditRefusal {
+  claim if fails { identical(self, old self) }
+  claim identical(@form, old @form)
+
+  outcome = edits.outcome(@form, @snapshot(), change)
+  @memory = take outcome.memory
+  @route = take outcome.route
 }
 
 // Returns the answers on the route, in order, once all of them stand.

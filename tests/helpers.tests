@@ -1,4 +1,5 @@
-import ../retrace { Interview, Place, at }
+import json
+import ../retrace { Edit, EditRefusal, Interview, Place, Value, at }
 
 // Answers questions that aren't in a repeated section with texts.
 pub fn say(edit interview: Interview, answers: [(Str, Str)]) {
@@ -20,4 +21,22 @@ pub fn outline(interview: Interview) -> Text {
 
 pub fn submitted(interview: Interview) -> Text {
   interview.submit().map(fact => "{fact.place}={fact.value}").join(" ")
+}
+
+// Answers the next questions, in order.
+pub fn reply(edit interview: Interview, values: [Value]) {
+  for value in values {
+    interview.answer(copy interview.next()?.place else panic("there's a next question"), value)
+  }
+}
+
+// `==` ignores the order of the stored places, which `fates` and the saved JSON show.
+pub fn expect_same(interview: Interview, other: Interview) {
+  expect interview == other and json.encode(interview.memory) == json.encode(other.memory)
+}
+
+pub fn expect_refused(interview: Interview, change: Edit, reason: EditRefusal) {
+  var edited = copy interview
+  expect edited.apply(change) fails EditRefusal(refusal) and refusal == reason
+  expect_same(edited, interview)
 }
