@@ -2,19 +2,25 @@
 
 import ./fates { Snapshot }
 import ./form { Form }
-import ./memory { Memory }
+import ./memory { Context, Memory, RemovedRound }
 import ./route { Route }
 import ./sections { Move, Section }
 import ./values { Place, Value }
 
 // A section is named by the place of its count or list.
-pub type Edit = rename(list: Place, item: Text, new_name: Text)
+pub type Edit =
+  | remove(section: Place, round: Int)
+  | put_back(section: Place)
+  | rename(list: Place, item: Text, new_name: Text)
 
 // Each case has the place that named the section.
 pub type EditRefusal =
   | no_such_section(Place)
   | driver_does_not_stand(Place)
+  | no_such_round(Place)
   | no_such_item(Place)
+  | nothing_to_put_back(Place)
+  | count_out_of_range(Place)
   | name_in_use(Place)
 
 // This leaves out the refused names, which may be private.
@@ -23,7 +29,10 @@ EditRefusal is Shown {
     match self {
       :no_such_section(place) => "{place} doesn't name a section that can be edited in this way"
       :driver_does_not_stand(place) => "{place} has no answer that stands"
+      :no_such_round(place) => "the section of {place} has no such round on the route"
       :no_such_item(place) => "{place} has no such item"
+      :nothing_to_put_back(place) => "the section of {place} has no removed round"
+      :count_out_of_range(place) => "{place} would leave its range"
       :name_in_use(place) => "something that's stored for {place} already has that name"
     }
   }
@@ -36,8 +45,41 @@ pub fn outcome(form: Form, before: Snapshot, change: Edit) -> Outcome fails Edit
   claim if succeeds { result.route == route.retrace(form, result.memory) }
 
   match change {
+    :remove(named, number) => remove(form, before, numbered_section(form, named), number)
+    :put_back(named) => put_back(form, before, numbered_section(form, named))
     :rename(list, item, new_name) => rename(form, before, list, item, new_name)
   }
+}
+
+fn numbered_section(form: Form, named: Place) -> Section fails EditRefusal {
+  section = Section.find(form, named) else fail :no_such_section(named)
+  if section.kind != :counted { fail :no_such_section(named) }
+  section
+}
+
+fn remove(form: Form, before: Snapshot, section: Section, number: Int) -> Outcome
+    fails EditRefusal {
+  count = standing_count(before.route, section)
+  if not (1 <= number <= count) { fail :no_such_round(section.named) }
+  reply = recount(before.route, section, count - 1)
+
+  name = before.memory.unused_name()
+  var memory = before.memory.moved(form, Move { section, renaming: :take_out(number, name) })
+  memory.add_removed(RemovedRound { driver: section.driver_in(name), number, name })
+  memory.store(reply.place, reply.context, reply.value)
+  Outcome { route: route.retrace(form, memory), memory }
+}
+
+fn put_back(form: Form, before: Snapshot, section: Section) -> Outcome fails EditRefusal {
+  count = standing_count(before.route, section)
+  round = before.memory.last_removed(section) else fail :nothing_to_put_back(section.named)
+  number = min(round.number, count + 1)
+  reply = recount(before.route, section, count + 1)
+
+  var memory = before.memory.moved(form, Move { section, renaming: :put_in(number, round.name) })
+  memory.forget_removal(round.name)
+  memory.store(reply.place, reply.context, reply.value)
+  Outcome { route: route.retrace(form, memory), memory }
 }
 
 fn rename(form: Form, before: Snapshot, list: Place, item: Str, new_name: Str) -> Outcome
@@ -56,10 +98,30 @@ fn driver_value(route: Route, driver: Place) -> Value fails EditRefusal {
   route.stop(driver)?.status.value() else fail :driver_does_not_stand(driver)
 }
 
+fn standing_count(route: Route, section: Section) -> Int fails EditRefusal {
+  :number(count) =
+    driver_value(route, section.named) else panic("a standing answer fits its question")
+  count
+}
+
+// An answer that an edit gives. Its context is from before the edit, which is right as long as it
+// comes before all that moves.
+data Reply { place: Place, context: Context, value: Value }
+
+// Returns none if `answer` would refuse it.
+fn reply_to(route: Route, place: Place, value: Value) -> Reply? {
+  stop = try route.stop(place)
+  Reply { place, context: try stop.context, value: try stop.question.kind.normalize(value) }
+}
+
+fn recount(route: Route, section: Section, count: Int) -> Reply fails EditRefusal {
+  reply_to(route, section.named, :number(count)) else fail :count_out_of_range(section.named)
+}
+
 // Whether anything that's stored for a list has this name, as an item or a round.
 fn uses_name(form: Form, memory: Memory, section: Section, name: Str) -> Bool {
   var is_used = false
-  memory.each_fact((place, value) => {
+  memory.each_mention((place, value) => {
     is_item = place == section.named and value is :items(items) and items.has(name)
     is_round = section.depths_in(form, place).any(depth => place.rounds[depth] == name)
     if is_item or is_round { is_used = true }

@@ -1,7 +1,7 @@
 // The programmer's description of the questions and the routing between them. It's checked once,
 // and flattened into a list of instructions for a cursor to follow.
 
-import ./values { Fact, Kind, Place, Value, are_distinct }
+import ./values { Fact, Kind, Place, Value, are_distinct, removed_prefix }
 
 // `depends_on` has the ids of the earlier questions that give this one its meaning.
 pub data Question { id: Text, text: Text, kind: Kind, depends_on: List<Text> = [] }
@@ -119,6 +119,25 @@ internal fn Form.first_section_driven_by(self, id: Str) -> Size? {
 internal fn Form.scope(self, position: Size) -> [Series] { @scopes[position] }
 
 internal fn Form.views_of(self, position: Size) -> [View] { @views[position] }
+
+// Whether a place is in a removed round. A list's item may have the same name, and isn't one.
+internal fn Form.is_removed(self, place: Place) -> Bool {
+  for depth, round in place.rounds {
+    if round.starts_with(removed_prefix) and not @has_items_at(place.question, depth) {
+      return true
+    }
+  }
+
+  false
+}
+
+// Whether one of the sections around a question has rounds that are named after items.
+fn Form.has_items_at(self, id: Str, depth: Size) -> Bool {
+  @find(id) is some(position)
+    and @scope(position).get(depth) is some(series)
+    and @instruction(series.driver) is :ask(driver)
+    and driver.kind is (:list | :many_of(_))
+}
 
 type Builder {
   max_count: Int,  // This is what the `times` around the next step leave of `max_rounds`.

@@ -15,6 +15,7 @@ pub fn Gap.covers(self, form: Form, place: Place) -> Bool {
     return false
   }
 
+  if form.is_removed(place) { return false }
   @known_rounds == 0
     or (place.rounds.get(@rounds.size)?.to_int() is some(round) and round > @known_rounds)
 }

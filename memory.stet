@@ -2,8 +2,8 @@
 
 import json { Json }
 import ./form { Form }
-import ./sections { Move }
-import ./values { Fact, Kind, Place, Value }
+import ./sections { Move, Section }
+import ./values { Fact, Kind, Place, Value, removed_prefix }
 
 // The earlier answers that a question's meaning depends on, sorted by place.
 pub type Context = List<Fact>
@@ -21,9 +21,17 @@ pub fn Status.value(self) -> Value? {
   if self is :stands(value) { value } else { none }
 }
 
+// A round that can be put back. Its answers stay among the others, with `name` in place of
+// `number`. `driver` is the place of its count or of its own yes/no, so it moves with the rounds
+// around it.
+pub data RemovedRound { driver: Place, number: Int, name: Text } where number >= 1
+
 // A place has one answer for each context that it has been answered in. Nothing here records the
 // route or the time of a change, which is why changing an answer back leaves no trace.
-pub type Memory { answers: Map<Place, List<Answer>> }
+pub type Memory {
+  answers: Map<Place, List<Answer>>,
+  removed: List<RemovedRound> = [],  // The most recent is last.
+}
 
 pub Memory is Json { is_saved = true }
 
@@ -77,8 +85,9 @@ internal fn Memory.store(edit self, place: Place, context: Context, value: Value
   }
 }
 
-// Visits each answer, and each fact in its context.
-internal fn Memory.each_fact(self, visit: fn(Place, Value)) {
+// Visits every place that's mentioned, in a context too, with the value that it has there.
+internal fn Memory.each_mention(self, visit: fn(Place, Value?)) {
+  for round in @removed { visit(round.driver, none) }
   for place, answers in @answers {
     for answer in answers {
       visit(place, answer.value)
@@ -99,7 +108,34 @@ internal fn Memory.moved(self, form: Form, move: Move) -> Memory {
     })
   }
 
-  Memory { answers: moved }
+  removed = @removed.map(round => RemovedRound { ..round, driver: move.place(form, round.driver) })
+  Memory { answers: moved, removed }
+}
+
+// Returns a name for a round that's about to be removed. A name can outlive its removal, at a place
+// that a revised form didn't have when the round was put back, so this looks at all that's stored.
+internal fn Memory.unused_name(self) -> Text {
+  var used = Set.of(@removed.map(round => round.name))
+  @each_mention((place, _) => {
+    for round in place.rounds {
+      if round.starts_with(removed_prefix) { used.add(round) }
+    }
+  })
+
+  var number = 1
+  while used.has("{removed_prefix}{number}") { number += 1 }
+  "{removed_prefix}{number}"
+}
+
+internal fn Memory.add_removed(edit self, take round: RemovedRound) { @removed.push(round) }
+
+// Returns the section's most recently removed round.
+internal fn Memory.last_removed(self, section: Section) -> RemovedRound? {
+  @removed.last_where(round => round.driver == section.driver_in(round.name))
+}
+
+internal fn Memory.forget_removal(edit self, name: Str) {
+  @removed.retain(round => round.name != name)
 }
 
 // This is `store` as a claim can call it. To a proof, it's none if the call doesn't return.

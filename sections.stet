@@ -30,6 +30,13 @@ pub fn Section.find(form: Form, named: Place) -> Section? {
   Section { kind, named, driver, around }
 }
 
+// Returns the place of the count or list, or of the yes/no in this round.
+pub fn Section.driver_in(self, round: Str) -> Place {
+  var place = copy @named
+  if @kind == :add_another { place.rounds.push(round) }
+  place
+}
+
 // Returns which of a place's rounds are this section's. There are several if it's nested in itself,
 // and none if the form no longer has the place.
 pub fn Section.depths_in(self, form: Form, place: Place) -> List<Size> {
@@ -51,13 +58,34 @@ pub fn Section.depths_in(self, form: Form, place: Place) -> List<Size> {
   depths
 }
 
-// What an edit does to the names of a section's rounds.
-pub type Renaming = item(name: Text, new_name: Text)
+// What an edit does to the names of a section's rounds. The first two have the round's number, and
+// the name that it has while it's removed.
+pub type Renaming =
+  | take_out(number: Int, name: Text)
+  | put_in(number: Int, name: Text)
+  | item(name: Text, new_name: Text)
 
 fn Renaming.apply(self, round: Str) -> Text {
   match self {
+    :take_out(number, name) => match number_of(round) {
+      some(own) if own == number => name
+      some(own) if own > number => "{own - 1}"
+      else => round
+    }
+    :put_in(number, name) => match number_of(round) {
+      // An old list's item may be the largest number. It takes the name that has come free.
+      some(own) if own == Int.max_value() => name
+      some(own) if own >= number => "{own + 1}"
+      else => if round == name { "{number}" } else { round }
+    }
     :item(name, new_name) => if round == name { new_name } else { round }
   }
+}
+
+// A name such as "02" isn't a round's number. It was an item's, in another version of the form.
+fn number_of(round: Str) -> Int? {
+  number = try round.to_int()
+  if round == "{number}" { number } else { none }
 }
 
 // Says what each thing that's stored is called after an edit.

@@ -81,6 +81,9 @@ Place is Shown {
   fn text(self) -> Text { @question + @rounds.map(round => "[{round}]").join("") }
 }
 
+// A removed round's name is this and a number. No counted or "add another" round has such a name.
+pub const removed_prefix = "removed #"
+
 // A place, and the value that it has.
 pub data Fact { place: Place, value: Value }
 

@@ -30,6 +30,10 @@ pub fn reply(edit interview: Interview, values: [Value]) {
   }
 }
 
+pub fn numbers(values: [Int]) -> List<Value> { values.map(value => Value.number(value)) }
+
+pub fn texts(values: [Str]) -> List<Value> { values.map(value => Value.text(value)) }
+
 // `==` ignores the order of the stored places, which `fates` and the saved JSON show.
 pub fn expect_same(interview: Interview, other: Interview) {
   expect interview == other and json.encode(interview.memory) == json.encode(other.memory)
