@@ -7,7 +7,8 @@ import ./route { Route }
 import ./sections { Move, Section }
 import ./values { Place, Value }
 
-// A section is named by the place of its count or list.
+// A section is named by the place of its count or list. An "add another" section is named by its
+// yes/no question, and the rounds around the section.
 pub type Edit =
   | remove(section: Place, round: Int)
   | put_back(section: Place)
@@ -21,6 +22,8 @@ pub type EditRefusal =
   | no_such_item(Place)
   | nothing_to_put_back(Place)
   | count_out_of_range(Place)
+  | only_round(Place)
+  | cannot_say_yes(Place)
   | name_in_use(Place)
 
 // This leaves out the refused names, which may be private.
@@ -33,6 +36,8 @@ EditRefusal is Shown {
       :no_such_item(place) => "{place} has no such item"
       :nothing_to_put_back(place) => "the section of {place} has no removed round"
       :count_out_of_range(place) => "{place} would leave its range"
+      :only_round(place) => "the section of {place} would have no round left"
+      :cannot_say_yes(place) => "{place} can't be answered in the round before the returning one"
       :name_in_use(place) => "something that's stored for {place} already has that name"
     }
   }
@@ -53,33 +58,58 @@ pub fn outcome(form: Form, before: Snapshot, change: Edit) -> Outcome fails Edit
 
 fn numbered_section(form: Form, named: Place) -> Section fails EditRefusal {
   section = Section.find(form, named) else fail :no_such_section(named)
-  if section.kind != :counted { fail :no_such_section(named) }
+  if section.kind == :free_list { fail :no_such_section(named) }
   section
 }
 
 fn remove(form: Form, before: Snapshot, section: Section, number: Int) -> Outcome
     fails EditRefusal {
-  count = standing_count(before.route, section)
+  count = rounds_on_route(form, before.route, section)
   if not (1 <= number <= count) { fail :no_such_round(section.named) }
-  reply = recount(before.route, section, count - 1)
+  reply = if section.kind == :counted {
+    recount(before.route, section, count - 1)
+  } else if reaches(form, before, section, number + 1) {
+    none
+  } else if number == 1 {
+    fail :only_round(section.named)
+  } else {
+    say(before.route, section, number - 1, false) else panic("a yes led to the removed round")
+  }
 
   name = before.memory.unused_name()
   var memory = before.memory.moved(form, Move { section, renaming: :take_out(number, name) })
   memory.add_removed(RemovedRound { driver: section.driver_in(name), number, name })
-  memory.store(reply.place, reply.context, reply.value)
-  Outcome { route: route.retrace(form, memory), memory }
+  retraced(form, memory, reply)
 }
 
 fn put_back(form: Form, before: Snapshot, section: Section) -> Outcome fails EditRefusal {
-  count = standing_count(before.route, section)
+  count = rounds_on_route(form, before.route, section)
   round = before.memory.last_removed(section) else fail :nothing_to_put_back(section.named)
+
+  // An "add another" section that's off the route has no round to follow.
+  if section.kind == :add_another and count == 0 and round.number > 1 {
+    fail :cannot_say_yes(section.named)
+  }
+
   number = min(round.number, count + 1)
-  reply = recount(before.route, section, count + 1)
+  reply = if section.kind == :counted {
+    some(recount(before.route, section, count + 1))
+  } else if number == 1 {
+    none
+  } else {
+    say(before.route, section, number - 1, true) else fail :cannot_say_yes(section.named)
+  }
 
   var memory = before.memory.moved(form, Move { section, renaming: :put_in(number, round.name) })
   memory.forget_removal(round.name)
-  memory.store(reply.place, reply.context, reply.value)
-  Outcome { route: route.retrace(form, memory), memory }
+  outcome = retraced(form, memory, reply)
+  if section.kind == :counted { return outcome }
+
+  // Only the new route can tell whether the round's own yes/no stands.
+  displaces = reaches(form, before, section, number)
+  own = outcome.route.stop(section.driver_in("{number}"))?.status.value()
+  if own != :yes_no(not displaces) { return outcome }
+  retraced(form, outcome.memory, say(outcome.route, section, number, displaces))
 }
 
 fn rename(form: Form, before: Snapshot, list: Place, item: Str, new_name: Str) -> Outcome
@@ -91,6 +121,11 @@ fn rename(form: Form, before: Snapshot, list: Place, item: Str, new_name: Str) -
   if uses_name(form, before.memory, section, new_name) { fail :name_in_use(list) }
 
   memory = before.memory.moved(form, Move { section, renaming: :item(item, new_name) })
+  retraced(form, memory, none)
+}
+
+fn retraced(form: Form, take memory: Memory, reply: Reply?) -> Outcome {
+  if reply is some(given) { memory.store(given.place, given.context, given.value) }
   Outcome { route: route.retrace(form, memory), memory }
 }
 
@@ -98,10 +133,25 @@ fn driver_value(route: Route, driver: Place) -> Value fails EditRefusal {
   route.stop(driver)?.status.value() else fail :driver_does_not_stand(driver)
 }
 
-fn standing_count(route: Route, section: Section) -> Int fails EditRefusal {
-  :number(count) =
-    driver_value(route, section.named) else panic("a standing answer fits its question")
-  count
+// A counted section has its standing count of rounds, even while a branch skips it.
+fn rounds_on_route(form: Form, route: Route, section: Section) -> Int fails EditRefusal {
+  if section.kind == :counted {
+    :number(count) = driver_value(route, section.named) else panic("a count is a number")
+    return count
+  }
+
+  // A round has no stop if all of it is undecided, and then the section ends in a gap.
+  asked = route.stops.filter_map(stop => section.number_at(form, stop.place))
+  undecided = route.gaps.filter(gap => section.ends_in(gap)).map(gap => Int(gap.known_rounds))
+  (asked + undecided).max() else 0
+}
+
+// Whether an "add another" section has a round from this one on that's on the route, or has an
+// answer on hold.
+fn reaches(form: Form, state: Snapshot, section: Section, first: Int) -> Bool {
+  fates.of(form, state.memory, state.route).any((place, fate) => {
+    fate != :dormant and section.number_at(form, place) is some(number) and number >= first
+  })
 }
 
 // An answer that an edit gives. Its context is from before the edit, which is right as long as it
@@ -116,6 +166,10 @@ fn reply_to(route: Route, place: Place, value: Value) -> Reply? {
 
 fn recount(route: Route, section: Section, count: Int) -> Reply fails EditRefusal {
   reply_to(route, section.named, :number(count)) else fail :count_out_of_range(section.named)
+}
+
+fn say(route: Route, section: Section, round: Int, is_yes: Bool) -> Reply? {
+  reply_to(route, section.driver_in("{round}"), :yes_no(is_yes))
 }
 
 // Whether anything that's stored for a list has this name, as an item or a round.

@@ -1,6 +1,7 @@
 // Finds the rounds that one answer drives, and says where an edit moves them.
 
 import ./form { Form, Series }
+import ./gaps { Gap }
 import ./memory { Context }
 import ./values { Fact, Place, Value }
 
@@ -56,6 +57,16 @@ pub fn Section.depths_in(self, form: Form, place: Place) -> List<Size> {
   }
 
   depths
+}
+
+// Returns the number of the round that a place is in, of an "add another" section.
+pub fn Section.number_at(self, form: Form, place: Place) -> Int? {
+  number_of(place.rounds[try @depths_in(form, place).first()])
+}
+
+// Whether a gap is the rest of this "add another" section.
+pub fn Section.ends_in(self, gap: Gap) -> Bool {
+  gap.start == @driver and gap.rounds == @named.rounds
 }
 
 // What an edit does to the names of a section's rounds. The first two have the round's number, and

@@ -1,4 +1,4 @@
-import ../retrace { FormError, Incomplete, Refusal, at }
+import ../retrace { EditRefusal, FormError, Incomplete, Refusal, at }
 
 test "a refusal names its place" {
   place = at("age", ["2"])
@@ -11,6 +11,23 @@ test "a refusal names its place" {
 
   expect "{refusal}".contains("age[2]")
   expect "{Incomplete { next: place }}" == "age[2] still has to be answered or confirmed"
+}
+
+test "the refusal of an edit names its section" {
+  place = at("litter", ["Rex"])
+  refusal = each(
+    EditRefusal.no_such_section(place),
+    :driver_does_not_stand(place),
+    :no_such_round(place),
+    :no_such_item(place),
+    :nothing_to_put_back(place),
+    :count_out_of_range(place),
+    :only_round(place),
+    :cannot_say_yes(place),
+    :name_in_use(place),
+  )
+
+  expect "{refusal}".contains("litter[Rex]")
 }
 
 test "a mistake in a form names its question" {

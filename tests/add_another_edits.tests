@@ -1,0 +1,200 @@
+import json
+import ../retrace { Condition, Fact, Form, Interview, Value, ask, at }
+import ./helpers { expect_refused, expect_same, outline, reply, say, submitted, texts }
+
+const more = at("more")
+
+fn household_form(more_depends_on: List<Text> = []) -> Form {
+  Form([
+    :while_yes("more", [
+      ask("name", "", :text),
+      ask("born", "", :number(1900, 2100), depends_on: ["name"]),
+      ask("more", "", :yes_no, more_depends_on),
+    ]),
+    ask("rent", "", :text, depends_on: ["name"]),
+    ask("phone", "", :text),
+  ])
+}
+
+fn person(name: Str, born: Int, is_more: Bool) -> List<Value> {
+  [:text(name), :number(born), :yes_no(is_more)]
+}
+
+fn household(more_depends_on: List<Text> = []) -> Interview {
+  var interview = Interview(household_form(more_depends_on))
+  reply(edit interview, person("Ann", 1970, true) + person("Bob", 1980, true))
+  reply(edit interview, person("Cy", 1990, true) + person("Di", 2000, false))
+  reply(edit interview, texts(["900", "555"]))
+  interview
+}
+
+const ann = "name[1]=Ann born[1]=1970 more[1]=yes"
+const ann_and_bob = "{ann} name[2]=Bob born[2]=1980 more[2]=yes"
+const without_bob = "{ann} name[2]=Cy born[2]=1990 more[2]=yes name[3]=Di born[3]=2000 more[3]=no"
+
+test "later people move up when one is removed, and down when they're put back" {
+  var interview = household()
+  interview.apply(:remove(more, 2))
+  expect outline(interview) == "{without_bob} rent~900 phone=555"
+  expect interview.stop(at("born", ["2"]))?.context
+    == [Fact { place: at("name", ["2"]), value: :text("Cy") }]
+
+  interview.confirm(at("rent"))
+  expect interview.submit().size == 11
+
+  var resumed = Interview.resume(household_form(), json.decode(json.encode(interview.memory)))
+  resumed.apply(:put_back(more))
+  expect resumed.submit() == household().submit() and resumed.submit().size == 14
+}
+
+test "an offer's context shows that someone has been removed" {
+  var interview = household()
+  interview.apply(:remove(more, 2))
+  :needs_confirming(offer) = (try interview.next()).status else panic("the rent was for four")
+  expect offer.context.map(fact => "{fact}")
+    == ["name[1] = Ann", "name[2] = Cy", "name[3] = Di", "name[removed #1] = Bob"]
+}
+
+test "the last person can be removed, replaced and put back" {
+  var interview = household()
+  interview.apply(:remove(more, 4))
+  expect interview.value(at("more", ["3"])) == :yes_no(false)
+  interview.answer(at("more", ["3"]), :yes_no(true))
+  expect interview.stop(at("name", ["4"]))?.status == :unanswered
+
+  reply(edit interview, person("Ed", 2010, false))
+  interview.apply(:put_back(more))
+  expect outline(interview)
+    == "{ann_and_bob} name[3]=Cy born[3]=1990 more[3]=yes name[4]=Di born[4]=2000 more[4]=yes "
+      + "name[5]=Ed born[5]=2010 more[5]=no rent~900 phone=555"
+}
+
+test "people who are on hold aren't cut off when the one before them is removed" {
+  var interview = household(["name"])
+  interview.answer(at("name", ["2"]), :text("Rob"))
+  expect interview.fates().get(at("name", ["3"])) == :on_hold
+  interview.apply(:remove(more, 2))
+  expect outline(interview) == "{without_bob} rent~900 phone=555"
+}
+
+test "anyone can be removed and put straight back, however the section ends" {
+  var interview = household(["name"])
+  match each(0..4) {
+    0 => {}
+    1 => interview.answer(at("more", ["4"]), :yes_no(true))
+    2 => interview.answer(at("more", ["3"]), :yes_no(false))
+    else => interview.answer(at("name", ["3"]), :text("Si"))
+  }
+
+  before = interview
+  interview.apply(:remove(more, each(1..=3)))
+  interview.apply(:put_back(more))
+  expect_same(interview, before)
+}
+
+test "a round that isn't on the route can't be removed, and nor can the only one" {
+  var interview = household()
+  expect_refused(interview, :remove(more, each(0, 5)), :no_such_round(more))
+  expect_refused(interview, :put_back(more), :nothing_to_put_back(more))
+  expect_refused(interview, :remove(at("more", ["2"]), 2), :no_such_section(at("more", ["2"])))
+  interview.answer(at("more", ["1"]), :yes_no(false))
+  expect_refused(interview, :remove(more, 1), :only_round(more))
+  expect_refused(interview, :remove(more, 2), :no_such_round(more))
+}
+
+test "someone who's put back after too few rounds says no, and the dormant ones stay dormant" {
+  var interview = household()
+  interview.apply(:remove(more, 3))
+  interview.answer(at("more", ["1"]), :yes_no(false))
+  interview.apply(:put_back(more))
+  expect outline(interview) == "{ann} name[2]=Cy born[2]=1990 more[2]=no rent~900 phone=555"
+  expect interview.stored(at("name", ["3"]))[0].value == :text("Bob")
+}
+
+test "someone who's put back in front of people on hold says yes" {
+  var interview = household(["name"])
+  interview.apply(:remove(more, 4))
+  interview.answer(at("name", ["1"]), :text("Jo"))
+  interview.apply(:put_back(more))
+  expect outline(interview)
+    == "name[1]=Jo born[1]~1970 more[1]=yes name[2]=Di born[2]=2000 more[2]=yes "
+      + "name[3]=Bob born[3]=1980 more[3]=yes name[4]=Cy born[4]=1990 more[4]=no rent~900 phone=555"
+}
+
+test "a round can't be put back while the yes before it has to wait" {
+  var interview = household(["born"])
+  interview.apply(:remove(more, 4))
+  interview.answer(at("name", ["3"]), :text("Si"))
+  expect_refused(interview, :put_back(more), :cannot_say_yes(more))
+}
+
+// A branch that's taken on Sundays is around the section, all of its body, or just the yes/no.
+fn sunday_guests(shape: Int) -> Interview {
+  (name, again) = (ask("name", "", :text), ask("more", "", :yes_no))
+  sunday = Condition.equals("day", :text("Sun"))
+  var interview = Interview(Form([
+    ask("year", "", :text),
+    ask("day", "", :text, depends_on: ["year"]),
+    match shape {
+      0 => :when(sunday, [:while_yes("more", [name, again])])
+      1 => :while_yes("more", [:when(sunday, [name, again])])
+      else => :while_yes("more", [name, :when(sunday, [again])])
+    },
+  ]))
+
+  reply(edit interview, texts(["2026", "Sun"]))
+  reply(edit interview, [:text("Ann"), :yes_no(true), :text("Bob"), :yes_no(false)])
+  interview
+}
+
+test "a round can't be put back after a yes/no that's skipped or undecided" {
+  var interview = sunday_guests(each(0..3))
+  interview.apply(:remove(more, 2))
+  say(edit interview, [each(("day", "Mon"), ("year", "2027"))])
+  expect_refused(interview, :put_back(more), :cannot_say_yes(more))
+}
+
+test "round 1 needs no yes, so it can be put back off the route" {
+  var interview = sunday_guests(each(0..3))
+  before = submitted(interview)
+  interview.apply(:remove(more, 1))
+  say(edit interview, [("day", "Mon")])
+  interview.apply(:put_back(more))
+  say(edit interview, [("day", "Sun")])
+  expect submitted(interview) == before
+}
+
+test "round 1 is on the route if its questions are undecided, but not if its section is" {
+  var outside = sunday_guests(0), inside = sunday_guests(1)
+  say(edit outside, [("year", "2027")])
+  expect_refused(outside, :remove(more, 1), :no_such_round(more))
+
+  say(edit inside, [("year", "2027")])
+  inside.apply(:remove(more, 1))
+  inside.confirm(at("day"))
+  expect submitted(inside) == "year=2027 day=Sun name[1]=Bob more[1]=no"
+}
+
+test "a removed round follows the round around it as that's moved, removed and put back" {
+  var interview = Interview(Form([
+    :while_yes("more", [
+      :while_yes("again", [ask("toy", "", :text), ask("again", "", :yes_no)]),
+      ask("more", "", :yes_no),
+    ]),
+  ]))
+
+  reply(edit interview, [:text("a"), :yes_no(false), :yes_no(true)])
+  reply(edit interview, [:text("b"), :yes_no(true), :text("c"), :yes_no(false), :yes_no(true)])
+  reply(edit interview, [:text("d"), :yes_no(false), :yes_no(false)])
+  interview.apply(:remove(at("again", ["2"]), 2))
+  interview.apply(:remove(more, 1))
+  interview.apply(:remove(more, 1))
+  first = at("again", ["1"])
+  expect_refused(interview, :put_back(first), :nothing_to_put_back(first))
+
+  interview.apply(:put_back(more))
+  interview.apply(:put_back(first))
+  expect submitted(interview)
+    == "toy[1][1]=b again[1][1]=yes toy[1][2]=c again[1][2]=no more[1]=yes "
+      + "toy[2][1]=d again[2][1]=no more[2]=no"
+}
