@@ -1,9 +1,9 @@
 // Decides whether a round can be removed, put back or renamed, and what the memory is afterward.
 
-import ./fates { Snapshot }
+import ./fates { Fate, Preview, Snapshot }
 import ./form { Form }
 import ./memory { Context, Memory, RemovedRound }
-import ./route { Route }
+import ./route { Route, Stop }
 import ./sections { Move, Section }
 import ./values { Place, Value }
 
@@ -43,8 +43,8 @@ EditRefusal is Shown {
   }
 }
 
-// The state that an edit leads to.
-pub data Outcome { memory: Memory, route: Route }
+// The state that an edit leads to. `answered` has the counts and yes/nos that it gives answers to.
+pub data Outcome { memory: Memory, route: Route, move: Move, answered: List<Place> }
 
 pub fn outcome(form: Form, before: Snapshot, change: Edit) -> Outcome fails EditRefusal {
   claim if succeeds { result.route == route.retrace(form, result.memory) }
@@ -54,6 +54,32 @@ pub fn outcome(form: Form, before: Snapshot, change: Edit) -> Outcome fails Edit
     :put_back(named) => put_back(form, before, numbered_section(form, named))
     :rename(list, item, new_name) => rename(form, before, list, item, new_name)
   }
+}
+
+// Compares the two states as `fates.compare` does, but with the old one under its new names, so
+// that what merely moves is no news.
+pub fn preview(form: Form, before: Snapshot, after: Outcome) -> Preview {
+  claim result.next == after.route.next()?.place and result.is_route_known == after.route.is_known()
+
+  var old_fates = Map<Place, Fate>(), taken_away = List<Place>()
+  for place, fate in fates.of(form, before.memory, before.route) {
+    new_place = after.move.place(form, place)
+    is_taken = form.is_removed(new_place) and not form.is_removed(place)
+    if is_taken and not before.memory.at(place).is_empty() { taken_away.push(place) }
+
+    // What's taken away has a list of its own, and isn't also said to go dormant.
+    old_fates[new_place] = if is_taken { :dormant } else { fate }
+  }
+
+  old_stops = before.route.stops.map(stop => Stop {
+    ..stop,
+    place: after.move.place(form, stop.place),
+    context: stop.context.map(context => after.move.context(form, context)),
+  })
+
+  reached = fates.newly_reached(Route { stops: old_stops, gaps: [] }, after.route)
+  new_fates = fates.of(form, after.memory, after.route)
+  Preview { ..fates.news(old_fates, new_fates, reached, after.route, after.answered), taken_away }
 }
 
 fn numbered_section(form: Form, named: Place) -> Section fails EditRefusal {
@@ -77,9 +103,10 @@ fn remove(form: Form, before: Snapshot, section: Section, number: Int) -> Outcom
   }
 
   name = before.memory.unused_name()
-  var memory = before.memory.moved(form, Move { section, renaming: :take_out(number, name) })
+  move = Move { section, renaming: :take_out(number, name) }
+  var memory = before.memory.moved(form, move)
   memory.add_removed(RemovedRound { driver: section.driver_in(name), number, name })
-  retraced(form, memory, reply)
+  retraced(form, move, memory, reply)
 }
 
 fn put_back(form: Form, before: Snapshot, section: Section) -> Outcome fails EditRefusal {
@@ -100,16 +127,18 @@ fn put_back(form: Form, before: Snapshot, section: Section) -> Outcome fails Edi
     say(before.route, section, number - 1, true) else fail :cannot_say_yes(section.named)
   }
 
-  var memory = before.memory.moved(form, Move { section, renaming: :put_in(number, round.name) })
+  move = Move { section, renaming: :put_in(number, round.name) }
+  var memory = before.memory.moved(form, move)
   memory.forget_removal(round.name)
-  outcome = retraced(form, memory, reply)
+  outcome = retraced(form, move, memory, reply)
   if section.kind == :counted { return outcome }
 
   // Only the new route can tell whether the round's own yes/no stands.
   displaces = reaches(form, before, section, number)
   own = outcome.route.stop(section.driver_in("{number}"))?.status.value()
   if own != :yes_no(not displaces) { return outcome }
-  retraced(form, outcome.memory, say(outcome.route, section, number, displaces))
+  own_reply = say(outcome.route, section, number, displaces)
+  retraced(form, move, outcome.memory, own_reply, outcome.answered)
 }
 
 fn rename(form: Form, before: Snapshot, list: Place, item: Str, new_name: Str) -> Outcome
@@ -120,13 +149,23 @@ fn rename(form: Form, before: Snapshot, list: Place, item: Str, new_name: Str) -
   if not items.has(item) { fail :no_such_item(list) }
   if uses_name(form, before.memory, section, new_name) { fail :name_in_use(list) }
 
-  memory = before.memory.moved(form, Move { section, renaming: :item(item, new_name) })
-  retraced(form, memory, none)
+  move = Move { section, renaming: :item(item, new_name) }
+  retraced(form, move, before.memory.moved(form, move), none)
 }
 
-fn retraced(form: Form, take memory: Memory, reply: Reply?) -> Outcome {
-  if reply is some(given) { memory.store(given.place, given.context, given.value) }
-  Outcome { route: route.retrace(form, memory), memory }
+fn retraced(
+  form: Form,
+  move: Move,
+  take memory: Memory,
+  reply: Reply?,
+  take answered: List<Place> = [],
+) -> Outcome {
+  if reply is some(given) {
+    memory.store(given.place, given.context, given.value)
+    answered.push(given.place)
+  }
+
+  Outcome { route: route.retrace(form, memory), memory, move, answered }
 }
 
 fn driver_value(route: Route, driver: Place) -> Value fails EditRefusal {

@@ -75,9 +75,10 @@ pub data Preview {
   to_confirm: List<Place> = [],
   on_hold: List<Place> = [],  // This leaves out dormant answers that would stay off the route.
   dormant: List<Place> = [],
-  restored: List<Place> = [],  // A stored answer would stand again, perhaps in place of another.
-  next: Place?,                // This is none if the interview could be submitted.
-  is_route_known: Bool,        // If it isn't, more questions may follow than are listed here.
+  restored: List<Place> = [],    // A stored answer would stand again, perhaps in place of another.
+  taken_away: List<Place> = [],  // A removal takes their answers. They're numbered as before it.
+  next: Place?,                  // This is none if the interview could be submitted.
+  is_route_known: Bool,          // If it isn't, more questions may follow than are listed here.
 }
 
 // One state of an interview.
@@ -92,19 +93,36 @@ pub fn compare(form: Form, before: Snapshot, after: Snapshot, changed: Place) ->
   old_fates = of(form, before.memory, before.route)
   new_fates = of(form, after.memory, after.route)
   reached = newly_reached(before.route, after.route)
-  var preview = Preview { next: after.route.next()?.place, is_route_known: after.route.is_known() }
+  news(old_fates, new_fates, reached, after.route, [changed])
+}
+
+// Lists the changes of fate, apart from those at the changed places. `route` is the new one.
+pub fn news(
+  old_fates: Map<Place, Fate>,
+  new_fates: Map<Place, Fate>,
+  reached: Set<Place>,
+  route: Route,
+  changed: [Place],
+) -> Preview {
+  claim result.next == route.next()?.place and result.is_route_known == route.is_known()
+  claim result.taken_away.is_empty()
+  claim every place: Place {
+    result.tells_of(place, news_at(old_fates, new_fates, reached, changed, place))
+  }
+
+  var preview = Preview { next: route.next()?.place, is_route_known: route.is_known() }
   for place, fate in new_fates {
-    invariant preview.next == after.route.next()?.place
-      and preview.is_route_known == after.route.is_known()
+    invariant preview.next == route.next()?.place and preview.is_route_known == route.is_known()
     invariant every other: Place {
-      _rest.has(other) or preview.tells_of(other, news_of(form, before, after, changed, other))
+      _rest.has(other)
+        or preview.tells_of(other, news_at(old_fates, new_fates, reached, changed, other))
     }
 
     invariant every other: Place { not _rest.has(other) or preview.tells_of(other, none) }
 
     old_fate = old_fates.get(place)
     is_news = old_fate != fate or (fate is (:stands | :on_hold) and reached.has(place))
-    if place == changed or not is_news { continue }
+    if not is_news or changed.has(place) { continue }
     match fate {
       :stands => preview.restored.push(place)
       :needs_confirming => preview.to_confirm.push(place)
@@ -118,7 +136,7 @@ pub fn compare(form: Form, before: Snapshot, after: Snapshot, changed: Place) ->
 }
 
 // Returns the places on the new route that the old one didn't reach, or reached in another context.
-fn newly_reached(before: Route, after: Route) -> Set<Place> {
+pub fn newly_reached(before: Route, after: Route) -> Set<Place> {
   claim every place: Place { result.has(place) == is_newly_reached(before, after, place) }
 
   positions = positions_on(before)
@@ -176,6 +194,21 @@ pub spec fn news_of(
     return fate
   }
 
+  if fate == was or (was == :dormant and fate == :on_hold) { none } else { fate }
+}
+
+// This is `news_of`, for fates that have been worked out already.
+spec fn news_at(
+  old_fates: Map<Place, Fate>,
+  new_fates: Map<Place, Fate>,
+  reached: Set<Place>,
+  changed: [Place],
+  place: Place,
+) -> Fate? {
+  was = old_fates.get(place)
+  fate = try new_fates.get(place)
+  if changed.has(place) { return none }
+  if fate is (:stands | :on_hold) and reached.has(place) { return fate }
   if fate == was or (was == :dormant and fate == :on_hold) { none } else { fate }
 }
 

@@ -272,6 +272,11 @@ pub fn Interview.apply(edit self, change: Edit) fails EditRefusal {
   @route = take outcome.route
 }
 
+// Says what `apply` would do, without doing it.
+pub fn Interview.preview_edit(self, change: Edit) -> Preview fails EditRefusal {
+  edits.preview(@form, @snapshot(), edits.outcome(@form, @snapshot(), change))
+}
+
 // Returns the answers on the route, in order, once all of them stand.
 pub fn Interview.submit(self) -> List<Fact> fails Incomplete {
   claim succeeds == (@next() is none)

@@ -1,5 +1,5 @@
 import json
-import ../retrace { Condition, Fact, Form, Interview, Value, ask, at }
+import ../retrace { Condition, Fact, Form, Interview, Place, Preview, Value, ask, at }
 import ./helpers { expect_refused, expect_same, outline, reply, say, submitted, texts }
 
 const more = at("more")
@@ -32,8 +32,17 @@ const ann = "name[1]=Ann born[1]=1970 more[1]=yes"
 const ann_and_bob = "{ann} name[2]=Bob born[2]=1980 more[2]=yes"
 const without_bob = "{ann} name[2]=Cy born[2]=1990 more[2]=yes name[3]=Di born[3]=2000 more[3]=no"
 
+fn round_of(name: Str) -> List<Place> { ["name", "born", "more"].map(id => at(id, [name])) }
+
 test "later people move up when one is removed, and down when they're put back" {
   var interview = household()
+  expect interview.preview_edit(:remove(more, 2)) == Preview {
+    taken_away: round_of("2"),
+    to_confirm: [at("rent")],
+    next: at("rent"),
+    is_route_known: true,
+  }
+
   interview.apply(:remove(more, 2))
   expect outline(interview) == "{without_bob} rent~900 phone=555"
   expect interview.stop(at("born", ["2"]))?.context
@@ -43,6 +52,9 @@ test "later people move up when one is removed, and down when they're put back" 
   expect interview.submit().size == 11
 
   var resumed = Interview.resume(household_form(), json.decode(json.encode(interview.memory)))
+  expect resumed.preview_edit(:put_back(more))
+    == Preview { restored: round_of("2") + [at("rent")], next: none, is_route_known: true }
+
   resumed.apply(:put_back(more))
   expect resumed.submit() == household().submit() and resumed.submit().size == 14
 }
@@ -63,6 +75,12 @@ test "the last person can be removed, replaced and put back" {
   expect interview.stop(at("name", ["4"]))?.status == :unanswered
 
   reply(edit interview, person("Ed", 2010, false))
+  expect interview.preview_edit(:put_back(more)) == Preview {
+    restored: [at("name", ["4"]), at("born", ["4"])],  // The edit changes more[4].
+    next: at("rent"),
+    is_route_known: true,
+  }
+
   interview.apply(:put_back(more))
   expect outline(interview)
     == "{ann_and_bob} name[3]=Cy born[3]=1990 more[3]=yes name[4]=Di born[4]=2000 more[4]=yes "
@@ -73,6 +91,7 @@ test "people who are on hold aren't cut off when the one before them is removed"
   var interview = household(["name"])
   interview.answer(at("name", ["2"]), :text("Rob"))
   expect interview.fates().get(at("name", ["3"])) == :on_hold
+  expect interview.preview_edit(:remove(more, 2)).restored == round_of("2") + round_of("3")
   interview.apply(:remove(more, 2))
   expect outline(interview) == "{without_bob} rent~900 phone=555"
 }

@@ -1,5 +1,5 @@
 import json
-import ../retrace { Form, Interview, Step, ask, at }
+import ../retrace { Form, Interview, Preview, Step, ask, at }
 import ./helpers { expect_refused, expect_same, numbers, outline, reply, submitted, texts }
 
 const people = at("people")
@@ -52,6 +52,28 @@ test "a section that's nested in itself loses the round at both depths, and gets
   interview.apply(:put_back(people))
   expect_same(interview, debts())
   expect_refused(interview, :put_back(people), :nothing_to_put_back(people))
+}
+
+test "a preview lists what a removal takes away, but not what's been taken already" {
+  var interview = debts()
+  taken_away = [("1", "2"), ("2", "1"), ("2", "2"), ("2", "3"), ("3", "2")].map(
+    ((debtor, lender)) => at("owes", [debtor, lender])
+  )
+  expect interview.preview_edit(:remove(people, 2))
+    == Preview { taken_away, next: none, is_route_known: true }
+
+  interview.apply(:remove(people, 2))
+  expect interview.preview_edit(:remove(people, 1)).taken_away.map(place => "{place}")
+    == ["owes[1][1]", "owes[1][2]", "owes[2][1]"]
+}
+
+test "a removal takes away dormant answers too, and nothing from an unanswered question" {
+  var interview = workers()
+  interview.answer(at("age", ["3"]), :number(15))
+  interview.answer(at("age", ["2"]), :number(19))
+  expect interview.preview_edit(:remove(people, 3)).taken_away
+    == [at("age", ["3"]), at("job", ["3"])]
+  expect interview.preview_edit(:remove(people, 2)).taken_away == [at("age", ["2"])]
 }
 
 test "a round can't be put back if the count is at the top of its range" {

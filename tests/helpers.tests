@@ -40,6 +40,7 @@ pub fn expect_same(interview: Interview, other: Interview) {
 }
 
 pub fn expect_refused(interview: Interview, change: Edit, reason: EditRefusal) {
+  expect interview.preview_edit(change) fails EditRefusal(refusal) and refusal == reason
   var edited = copy interview
   expect edited.apply(change) fails EditRefusal(refusal) and refusal == reason
   expect_same(edited, interview)

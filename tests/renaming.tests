@@ -1,4 +1,4 @@
-import ../retrace { Form, Interview, ask, at }
+import ../retrace { Form, Interview, Preview, ask, at }
 import ./helpers { expect_refused, expect_same, outline, reply, say, submitted }
 
 fn party() -> Interview {
@@ -24,6 +24,11 @@ test "a renamed item keeps its round, in every stored value of its list and in c
 
   say(edit interview, [("day", "Sat")])
   expect submitted(interview) == "day=Sat guests=Lon diet[Lon]=vegan menu=soup host=Jon"
+}
+
+test "the preview of a renaming leaves out the list, and what merely moves" {
+  expect party().preview_edit(:rename(at("guests"), "Jon", "Lon"))
+    == Preview { next: none, is_route_known: true }
 }
 
 test "renaming an item and renaming it straight back leaves no trace" {
@@ -106,6 +111,13 @@ test "conditions see the new name" {
   ]))
 
   reply(edit interview, [:items(["Jon"]), :text("bus")])
+  expect interview.preview_edit(:rename(at("guests"), "Jon", "Lon")) == Preview {
+    to_answer: [at("cake")],
+    dormant: [at("ride")],
+    next: at("cake"),
+    is_route_known: true,
+  }
+
   interview.apply(:rename(at("guests"), "Jon", "Lon"))
   expect outline(interview) == "guests=Lon cake?"
 }
