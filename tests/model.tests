@@ -4,8 +4,10 @@
 import json
 import random { Rng }
 import ../retrace {
-  Answer, Condition, Fact, Fate, Form, Interview, Kind, Place, Preview, Question, Step, Stop, Value,
+  Answer, Condition, Edit, Fact, Fate, Form, Interview, Kind, Place, Preview, Question, Step, Stop,
+  Value,
 }
+import ./helpers { expect_same }
 import ./random_forms { random_household, random_steps, random_value }
 
 data Entry { place: Place, context: Set<Fact>, value: Value }
@@ -18,12 +20,53 @@ data Visit { place: Place, path: List<Round>, context: Set<Fact>?, value: Value?
 // A question that may yet be asked somewhere within `path`, but not in the rounds that are done.
 data Doubt { id: Text, path: List<Round>, done_rounds: Int }
 
-type Model { log: List<Entry> = [], visits: List<Visit> = [], doubts: List<Doubt> = [] }
+// `section` is as the caller names it.
+data Removal { section: Place, is_add_another: Bool, number: Int, name: Text }
 
-fn replayed(steps: [Step], log: [Entry]) -> Model {
-  var model = Model { log }
+// A repeated section as it's written. `id` is that of its count, list or yes/no.
+data Loop { section: Text, id: Text, style: Style }
+
+type Style = for_each | times | while_yes
+
+type Model {
+  log: List<Entry> = [],
+  removals: List<Removal> = [],
+  visits: List<Visit> = [],
+  doubts: List<Doubt> = [],
+  laps: List<List<Round>> = [],  // The path of each round of a `while_yes` that's on the route.
+  loops: List<Loop> = [],
+  homes: Map<Text, List<Loop>> = Map(),  // The sections around each question.
+}
+
+fn replayed(steps: [Step], log: [Entry], removals: [Removal] = []) -> Model {
+  var model = Model { log, removals }
+  model.survey(steps, "", [])
   model.walk(steps, "", [])
   model
+}
+
+fn Model.survey(edit self, steps: [Step], address: Str, around: List<Loop>) {
+  for index, step in steps {
+    here = "{address}/{index}"
+    match step {
+      :ask(question) => @homes[question.id] = around
+      :when(_, body) => @survey(body, "{here}y", around)
+      :either(_, body, otherwise) => {
+        @survey(body, "{here}y", around)
+        @survey(otherwise, "{here}n", around)
+      }
+      :for_each(id, body) | :times(id, body) | :while_yes(id, body) => {
+        style: Style = match step {
+          :times(_, _) => :times
+          :while_yes(_, _) => :while_yes
+          else => :for_each
+        }
+
+        @loops.push(Loop { section: here, id, style })
+        @survey(body, here, around + [Loop { section: here, id, style }])
+      }
+    }
+  }
 }
 
 fn Model.walk(edit self, steps: [Step], address: Str, path: List<Round>) {
@@ -75,6 +118,7 @@ fn Model.go_round(edit self, id: Str, body: [Step], section: Str, path: List<Rou
   var done = 0
   loop {
     inside = path + [Round { section, driver: none, name: "{done + 1}" }]
+    @laps.push(inside)
     @walk(body, section, inside)
     done += 1
     more = @holds(:equals(id, :yes_no(true)), inside) else return @doubt(body, path, done)
@@ -197,6 +241,7 @@ fn Model.offer(self, visit: Visit) -> Entry? {
 fn Model.next(self) -> Place? { @visits.first_where(visit => visit.value is none)?.place }
 
 fn Model.fate(self, place: Place) -> Fate {
+  if @is_removed(place) { return :dormant }
   visit = @visit_at(place) else {
     return if @doubts.any(doubt => may_reach(doubt, place)) { :on_hold } else { :dormant }
   }
@@ -219,15 +264,20 @@ fn Model.fates(self) -> Map<Place, Fate> {
   Map.of(places, place => (place, @fate(place)))
 }
 
-fn expected_preview(before: Model, after: Model, changed: Place) -> Preview {
+// Of the old model, this only looks at the visits.
+fn expected_preview(
+  before: Model,
+  old_fates: Map<Place, Fate>,
+  after: Model,
+  changed: [Place],
+) -> Preview {
   var preview = Preview { next: after.next(), is_route_known: after.doubts.is_empty() }
-  old_fates = before.fates()
   for place, fate in after.fates() {
     was = old_fates.get(place)
     is_same_context = before.visit_at(place)?.context == after.visit_at(place)?.context
     joins_route = before.visit_at(place) is none and after.visit_at(place) is not none
     match fate {
-      _ if place == changed => {}
+      _ if changed.has(place) => {}
       :stands => if was != :stands or not is_same_context { preview.restored.push(place) }
       :on_hold if joins_route => preview.on_hold.push(place)
       _ if was == fate => {}
@@ -240,6 +290,258 @@ fn expected_preview(before: Model, after: Model, changed: Place) -> Preview {
 
   preview
 }
+
+// Edits
+
+fn Model.is_removed(self, place: Place) -> Bool {
+  var depth = 0
+  for name in place.rounds {
+    is_item = @homes.get(place.question)?.get(depth)?.style == :for_each
+    if name.starts_with("removed") and not is_item { return true }
+    depth += 1
+  }
+
+  false
+}
+
+// The sections that go with the rounds of a place, or of a name for an "add another" section.
+fn path_of(home: [Loop], rounds: [Text]) -> List<Round> {
+  List.filled_by(rounds.size, depth => {
+    driver = if home[depth].style == :while_yes { none } else { some(home[depth].id) }
+    Round { section: home[depth].section, driver, name: rounds[depth] }
+  })
+}
+
+// A change to the rounds that one answer drives. A name that isn't in `names` stays.
+data Shuffle { section: Place, names: Map<Text, Text> }
+
+// `extra` is 1 if the place names an "add another" section, and so lacks its last round.
+fn Model.shuffled(self, shuffle: Shuffle, place: Place, extra: Int = 0) -> Place {
+  home = @homes.get(place.question) else return place
+  if home.size != place.rounds.size + extra { return place }
+  own = path_of(
+    @homes.get(shuffle.section.question) else panic("it's asked"),
+    shuffle.section.rounds,
+  )
+  path = path_of(home, place.rounds)
+  rounds = List.filled_by(path.size, depth => {
+    is_driven = home[depth].id == shuffle.section.question and agree(own, path[..depth])
+    if is_driven and shuffle.names.get(path[depth].name) is some(name) {
+      name
+    } else {
+      path[depth].name
+    }
+  })
+
+  Place { question: place.question, rounds }
+}
+
+fn Model.shuffled_fact(self, shuffle: Shuffle, fact: Fact) -> Fact {
+  var value = fact.value
+  is_list = @loop_of(shuffle.section)?.style == :for_each and fact.place == shuffle.section
+  if is_list and fact.value is :items(items) {
+    value = :items(items.map(item => copy shuffle.names.get(item) else item))
+  }
+
+  Fact { place: @shuffled(shuffle, fact.place), value }
+}
+
+fn Model.shuffled_context(self, shuffle: Shuffle, context: Set<Fact>) -> Set<Fact> {
+  Set.of(context.map(fact => @shuffled_fact(shuffle, fact)))
+}
+
+// The visits only get their new names, and have to be walked again.
+fn Model.after_shuffle(self, shuffle: Shuffle) -> Model {
+  log = @log.map(entry => {
+    fact = @shuffled_fact(shuffle, Fact { place: entry.place, value: entry.value })
+    Entry {
+      place: fact.place,
+      value: fact.value,
+      context: @shuffled_context(shuffle, entry.context),
+    }
+  })
+
+  removals = @removals.map(removal => {
+    Removal {
+      ..removal,
+      section: @shuffled(shuffle, removal.section, if removal.is_add_another { 1 } else { 0 }),
+    }
+  })
+
+  visits = @visits.map(visit => Visit {
+    ..visit,
+    place: @shuffled(shuffle, visit.place),
+    context: visit.context.map(context => @shuffled_context(shuffle, context)),
+  })
+
+  Model { ..self, log, removals, visits }
+}
+
+fn Model.loop_of(self, section: Place) -> Loop? {
+  found = try @loops.first_where(each => each.id == section.question)
+  depth = (try @homes.get(found.id)).size - if found.style == :while_yes { 1 } else { 0 }
+  if section.rounds.size == depth { found } else { none }
+}
+
+fn yes_no_of(section: Place, round: Int) -> Place {
+  Place { question: section.question, rounds: section.rounds + ["{round}"] }
+}
+
+// Returns the entry that answering would log, or none if it would be refused.
+fn Model.answer(self, place: Place, value: Value) -> Entry? {
+  visit = try @visit_at(place)
+  if fits(visit.kind, value) { Entry { place, context: try visit.context, value } } else { none }
+}
+
+fn Model.last_round(self, section: Place, found: Loop) -> Int? {
+  if found.style == :times {
+    return if @visit_at(section)?.value is some(:number(count)) { count } else { none }
+  }
+
+  @laps.count(path => {
+    path.last()?.section == found.section
+      and path.map(round => round.name).starts_with(section.rounds)
+  })
+}
+
+// Whether a round from this one on is on the route, or has an answer on hold.
+fn Model.goes_as_far(self, section: Place, found: Loop, first: Int) -> Bool {
+  later = Shuffle { section, names: Map.of(numbers_from(first), n => ("{n}", "later")) }
+  (@last_round(section, found) else 0) >= first or @log.any(entry => {
+    @shuffled(later, entry.place) != entry.place and @fate(entry.place) == :on_hold
+  })
+}
+
+// No test has anywhere near so many rounds.
+fn numbers_from(first: Int) -> List<Int> { List.filled_by(100, index => first + index) }
+
+// What an edit does. `replies` are the answers that it gives first, and `own` is for a returning
+// round's yes/no.
+data Plan {
+  shuffle: Shuffle,
+  removals: List<Removal>,
+  replies: List<Entry> = [],
+  own: Fact? = none,
+}
+
+// Returns none if the edit is refused.
+fn Model.plan(self, change: Edit) -> Plan? {
+  match change {
+    :remove(section, number) => @plan_removal(section, number)
+    :put_back(section) => @plan_return(section)
+    :rename(list, item, new_name) => @plan_renaming(list, item, new_name)
+  }
+}
+
+fn Model.plan_removal(self, section: Place, number: Int) -> Plan? {
+  found = try @loop_of(section)
+  if found.style == :for_each { return none }
+  last = try @last_round(section, found)
+  if number < 1 or number > last { return none }
+  var replies = List<Entry>()
+  if found.style == :times {
+    replies.push(try @answer(section, :number(last - 1)))
+  } else if not @goes_as_far(section, found, number + 1) {
+    replies.push(try @answer(yes_no_of(section, number - 1), :yes_no(false)))
+  }
+
+  taken = @facts_stored().flat_map(fact => fact.place.rounds)
+    + @removals.flat_map(removal => removal.section.rounds + [removal.name])
+  name = copy try numbers_from(1).map(n => "removed #{n}").first_where(each => not taken.has(each))
+  var names = Map.of(numbers_from(number), n => ("{n}", "{n - 1}"))
+  names["{number}"] = name
+  removal = Removal { section, is_add_another: found.style == :while_yes, number, name }
+  Plan { shuffle: Shuffle { section, names }, removals: @removals + [removal], replies }
+}
+
+fn Model.plan_return(self, section: Place) -> Plan? {
+  found = try @loop_of(section)
+  if found.style == :for_each { return none }
+  last = try @last_round(section, found)
+  removal = try @removals.last_where(each => {
+    each.section == section and each.is_add_another == (found.style == :while_yes)
+  })
+
+  number = if removal.number <= last { removal.number } else { last + 1 }
+  var names = Map.of(numbers_from(number), n => ("{n}", "{n + 1}"))
+  names[removal.name] = "{number}"
+  var plan = Plan {
+    shuffle: Shuffle { section, names },
+    removals: @removals.filter(each => each != removal),
+  }
+
+  if found.style == :times {
+    plan.replies.push(try @answer(section, :number(last + 1)))
+    return plan
+  }
+
+  if removal.number > 1 {
+    plan.replies.push(try @answer(yes_no_of(section, number - 1), :yes_no(true)))
+  }
+
+  plan.own = Fact {
+    place: yes_no_of(section, number),
+    value: :yes_no(@goes_as_far(section, found, number)),
+  }
+
+  plan
+}
+
+fn Model.plan_renaming(self, list: Place, item: Text, new_name: Text) -> Plan? {
+  _ = try @loop_of(list)
+  visit = try @visit_at(list)
+  if visit.kind != :list or not (visit.value is some(:items(items)) and items.has(item)) {
+    return none
+  }
+
+  // The name is in use if changing it would change anything.
+  probe = Shuffle { section: list, names: Map.of_pairs([(new_name, "{new_name}!")]) }
+  is_used = @facts_stored().any(fact => @shuffled_fact(probe, fact) != fact)
+    or @after_shuffle(probe).removals != @removals
+  if is_used { return none }
+  Plan {
+    shuffle: Shuffle { section: list, names: Map.of_pairs([(item, new_name)]) },
+    removals: @removals,
+  }
+}
+
+// The log also has the values that have been replaced, which aren't stored.
+fn Model.facts_stored(self) -> List<Fact> {
+  Set.of(@log.map(entry => entry.place))
+    .keys()
+    .flat_map(place => @stored(place))
+    .flat_map(entry => {
+      entry.context.keys() + [Fact { place: entry.place, value: entry.value }]
+    })
+}
+
+// Returns the model after an edit, and the edit's preview.
+fn Model.edited(self, steps: [Step], plan: Plan) -> (Model, Preview) {
+  moved =
+    Model { ..self, log: @log + plan.replies, removals: plan.removals }.after_shuffle(plan.shuffle)
+  var after = replayed(steps, moved.log, moved.removals)
+  var changed = plan.replies.map(entry => entry.place)
+  if plan.own is some(own)
+      and after.visit_at(own.place)?.value is some(value)
+      and value != own.value {
+    reply = after.answer(own.place, own.value) else panic("it stands")
+    after = replayed(steps, after.log + [reply], after.removals)
+    changed.push(own.place)
+  }
+
+  old_fates = Map.of_pairs(@fates().map((place, fate) => (@shuffled(plan.shuffle, place), fate)))
+  gone = old_fates.keys().filter(place => @is_removed(place))
+  taken_away = @fates().keys().filter(place => {
+    not @stored(place).is_empty()
+      and not @is_removed(place)
+      and gone.has(@shuffled(plan.shuffle, place))
+  })
+
+  preview = expected_preview(moved, old_fates, after, changed + gone)
+  (after, Preview { ..preview, taken_away })
+}
+
+// Comparing an interview with the model
 
 fn entry_of(place: Place, answer: Answer) -> Entry {
   Entry { place, context: Set.of(answer.context), value: answer.value }
@@ -294,10 +596,55 @@ fn take_turn(edit rng: Rng, steps: [Step], edit interview: Interview, edit model
 
   value = tidied(stop.question.kind, value)
   context = model.visit_at(stop.place)?.context else panic("the question can be asked")
-  after = replayed(steps, model.log + [Entry { place: stop.place, context, value }])
-  expect preview == expected_preview(model, after, stop.place)
+  after = replayed(steps, model.log + [Entry { place: stop.place, context, value }], model.removals)
+  expect preview == expected_preview(model, model.fates(), after, [stop.place])
   expect_agreement(interview, after)
   model = after
+}
+
+// Most of these name a section that's on the route, or one that has a removed round.
+fn random_edit(edit rng: Rng, model: Model) -> Edit? {
+  if rng.below(3) == 0 and rng.choice(model.removals) is some(removal) {
+    return :put_back(removal.section)
+  }
+
+  found = copy try rng.choice(model.loops)
+  places = model.fates().keys().filter(place => place.question == found.id)
+  var section = copy rng.choice(places) else Place { question: found.id }
+  if found.style == :while_yes { _ = section.rounds.pop() }
+  if rng.below(12) == 0 { return :put_back(section) }
+  if (found.style == :for_each) == (rng.below(12) == 0) {
+    return :remove(section, 1 + rng.below(3))
+  }
+
+  names: List<Text> = ["x", "y", "z", "1"]
+  :rename(section, names[rng.below(3)], names[rng.below(4)])
+}
+
+// Tries an edit in both the interview and the model, and that it can be undone at once.
+fn try_edit(edit rng: Rng, steps: [Step], edit interview: Interview, edit model: Model) {
+  change = random_edit(edit rng, model) else return
+  before = interview
+  plan = model.plan(change) else {
+    expect interview.preview_edit(change) fails _
+    expect interview.apply(change) fails _
+    return expect_same(interview, before)
+  }
+
+  (after, preview) = model.edited(steps, plan)
+  expect interview.preview_edit(change) == preview
+  interview.apply(change)
+  expect_agreement(interview, after)
+  model = after
+
+  var undone = copy interview
+  match change {
+    :remove(section, _) => undone.apply(:put_back(section))
+    :rename(list, item, new_name) => undone.apply(:rename(list, new_name, item))
+    :put_back(_) => return
+  }
+
+  expect_same(undone, before)
 }
 
 fn reloaded(steps: [Step], interview: Interview) -> Interview {
@@ -332,6 +679,34 @@ test "an interview agrees with the model, as it's saved and resumed under revise
     expect_agreement(interview, model)
     for _ in 0..12 { take_turn(edit rng, steps, edit interview, edit model) }
     expect reloaded(steps, interview) == interview
+  }
+}
+
+test "edits agree with the model, and can be undone" (seed: u32, is_household: Bool) {
+  set_time_limit(120s)
+  steps = if is_household { random_household(seed, most_cars: 3) } else { random_steps(seed) }
+  var rng = random.new(Int(seed) + 1), interview = Interview(Form(steps))
+  var model = replayed(steps, [])
+  for turn in 0..40 {
+    take_turn(edit rng, steps, edit interview, edit model)
+    if turn >= 10 { try_edit(edit rng, steps, edit interview, edit model) }
+  }
+}
+
+test "edits agree with the model, as the interview is saved and resumed under revised forms" (
+  seed: u32,
+) {
+  set_time_limit(120s)
+  var rng = random.new(Int(seed) + 1), interview = Interview(Form([])), model = Model {}
+  for version in [0, 1, 2, 0] {
+    steps = random_steps(seed, version)
+    interview = reloaded(steps, interview)
+    model = replayed(steps, model.log, model.removals)
+    expect_agreement(interview, model)
+    for _ in 0..12 {
+      take_turn(edit rng, steps, edit interview, edit model)
+      try_edit(edit rng, steps, edit interview, edit model)
+    }
   }
 }
 

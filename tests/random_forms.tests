@@ -25,9 +25,9 @@ pub fn random_steps(seed: Int, version: Int = 0) -> List<Step> {
 }
 
 // Makes a form that keeps going through the same people and cars, in any nesting.
-pub fn random_household(seed: Int) -> List<Step> {
+pub fn random_household(seed: Int, most_cars: Int = 2) -> List<Step> {
   var maker = Maker { rng: random.new(seed) }
-  first: List<Step> = [maker.question(:list), maker.question(:number(1, 2))]
+  first: List<Step> = [maker.question(:list), maker.question(:number(1, most_cars))]
   maker.favorites = maker.asked
   first + [maker.block(2), maker.block(2), maker.block(2)]
 }
