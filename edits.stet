@@ -14,6 +14,12 @@ pub type Edit =
   | put_back(section: Place)
   | rename(list: Place, item: Text, new_name: Text)
 
+internal spec fn Edit.section(self) -> Place {
+  match self {
+    :remove(named, _) | :put_back(named) | :rename(named, _, _) => named
+  }
+}
+
 // Each case has the place that named the section.
 pub type EditRefusal =
   | no_such_section(Place)
@@ -47,7 +53,7 @@ EditRefusal is Shown {
 pub data Outcome { memory: Memory, route: Route, move: Move, answered: List<Place> }
 
 pub fn outcome(form: Form, before: Snapshot, change: Edit) -> Outcome fails EditRefusal {
-  claim if succeeds { result.route == route.retrace(form, result.memory) }
+  claim if succeeds { result.comes_from(form, before.memory, change.section()) }
 
   match change {
     :remove(named, number) => remove(form, before, numbered_section(form, named), number)
@@ -59,7 +65,7 @@ pub fn outcome(form: Form, before: Snapshot, change: Edit) -> Outcome fails Edit
 // Compares the two states as `fates.compare` does, but with the old one under its new names, so
 // that what merely moves is no news.
 pub fn preview(form: Form, before: Snapshot, after: Outcome) -> Preview {
-  claim result.next == after.route.next()?.place and result.is_route_known == after.route.is_known()
+  claim result.comes_true(form, after.memory, after.route)
 
   var old_fates = Map<Place, Fate>(), taken_away = List<Place>()
   for place, fate in fates.of(form, before.memory, before.route) {
@@ -90,6 +96,8 @@ fn numbered_section(form: Form, named: Place) -> Section fails EditRefusal {
 
 fn remove(form: Form, before: Snapshot, section: Section, number: Int) -> Outcome
     fails EditRefusal {
+  claim if succeeds { result.comes_from(form, before.memory, section.named) }
+
   count = rounds_on_route(form, before.route, section)
   if not (1 <= number <= count) { fail :no_such_round(section.named) }
   reply = if section.kind == :counted {
@@ -110,6 +118,8 @@ fn remove(form: Form, before: Snapshot, section: Section, number: Int) -> Outcom
 }
 
 fn put_back(form: Form, before: Snapshot, section: Section) -> Outcome fails EditRefusal {
+  claim if succeeds { result.comes_from(form, before.memory, section.named) }
+
   count = rounds_on_route(form, before.route, section)
   round = before.memory.last_removed(section) else fail :nothing_to_put_back(section.named)
 
@@ -143,6 +153,8 @@ fn put_back(form: Form, before: Snapshot, section: Section) -> Outcome fails Edi
 
 fn rename(form: Form, before: Snapshot, list: Place, item: Str, new_name: Str) -> Outcome
     fails EditRefusal {
+  claim if succeeds { result.comes_from(form, before.memory, list) }
+
   section = Section.find(form, list) else fail :no_such_section(list)
   if section.kind != :free_list { fail :no_such_section(list) }
   :items(items) = driver_value(before.route, list) else panic("a standing answer fits its question")
@@ -153,6 +165,8 @@ fn rename(form: Form, before: Snapshot, list: Place, item: Str, new_name: Str) -
   retraced(form, move, before.memory.moved(form, move), none)
 }
 
+// Gives the reply, if there is one, and finds the new route. `answered` has any earlier reply's
+// place.
 fn retraced(
   form: Form,
   move: Move,
@@ -160,6 +174,11 @@ fn retraced(
   reply: Reply?,
   take answered: List<Place> = [],
 ) -> Outcome {
+  claim result.route == route.retrace(form, result.memory) and identical(result.move, move)
+  claim every place: Place {
+    place == reply?.place or result.memory.at(place) == (old memory).at(place)
+  }
+
   if reply is some(given) {
     memory.store(given.place, given.context, given.value)
     answered.push(given.place)
@@ -221,4 +240,14 @@ fn uses_name(form: Form, memory: Memory, section: Section, name: Str) -> Bool {
   })
 
   is_used
+}
+
+// The rest is only for claims.
+
+// Whether this has the earlier answers, as a move of the named section leaves them, and their
+// route.
+pub spec fn Outcome.comes_from(self, form: Form, before: Memory, named: Place) -> Bool {
+  @route == route.retrace(form, @memory)
+    and @move.section.named == named
+    and @memory.keeps(before, form, @move)
 }

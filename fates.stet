@@ -86,6 +86,7 @@ pub data Snapshot { memory: read Memory, route: read Route }
 
 pub fn compare(form: Form, before: Snapshot, after: Snapshot, changed: Place) -> Preview {
   claim result.next == after.route.next()?.place and result.is_route_known == after.route.is_known()
+  claim result.taken_away.is_empty()
   claim every place: Place {
     result.tells_of(place, news_of(form, before, after, changed, place))
   }
@@ -219,6 +220,13 @@ pub spec fn Preview.tells_of(self, place: Place, fate: Fate?) -> Bool {
     and @to_answer.has(place) == (fate == :unanswered)
     and @on_hold.has(place) == (fate == :on_hold)
     and @dormant.has(place) == (fate == :dormant)
+}
+
+// Whether all that a preview says is true of this state. It may not say all that it should.
+internal spec fn Preview.comes_true(self, form: Form, memory: Memory, route: Route) -> Bool {
+  @next == route.next()?.place and @is_route_known == route.is_known() and every place: Place {
+    @tells_of(place, none) or @tells_of(place, fate_at(form, memory, route, place))
+  }
 }
 
 spec fn is_newly_reached(before: Route, after: Route, place: Place) -> Bool {

@@ -2,7 +2,7 @@
 
 import json
 import ./memory
-import ./retrace { Interview, Memory, Place, Preview, Value, foretells }
+import ./retrace { Edit, Interview, Memory, Place, Preview, Value, foretells }
 
 // Changing an answer and changing it straight back is always allowed, and leaves no trace.
 pub fn change_and_change_back(edit interview: Interview, place: Place, value: Value) {
@@ -57,6 +57,22 @@ pub fn preview_and_answer(edit interview: Interview, place: Place, value: Value)
 
   preview = interview.preview(place, value)
   interview.answer(place, value)
+  preview
+}
+
+// An edit's preview is refused just when the edit is, and lists no fate that doesn't come true.
+pub fn preview_and_apply(edit interview: Interview, change: Edit) -> Preview {
+  claim succeeds == ((old interview).memory_after(change) is not none)
+  claim if succeeds {
+    result.next == interview.next()?.place
+      and result.is_route_known == interview.is_route_known()
+      and every place: Place {
+        result.tells_of(place, none) or result.tells_of(place, interview.fates().get(place))
+      }
+  }
+
+  preview = interview.preview_edit(change)
+  interview.apply(change)
   preview
 }
 

@@ -219,6 +219,7 @@ pub fn Interview.answer(edit self, place: Place, value: Value) fails Refusal {
 pub fn Interview.preview(self, place: Place, value: Value) -> Preview fails Refusal {
   claim succeeds == @takes(place, value)
   claim if succeeds { foretells(result, self, @after_answer(place, value), place) }
+  claim if succeeds { result.taken_away.is_empty() }
 
   changed = @after_answer(place, value)
   fates.compare(@form, @snapshot(), changed.snapshot(), place)
@@ -264,8 +265,19 @@ pub fn Interview.confirm(edit self, place: Place) fails Refusal {
 
 // Removes, puts back or renames a round, in all that's stored.
 pub fn Interview.apply(edit self, change: Edit) fails EditRefusal {
+  claim identical((old self).memory_after(change), if succeeds { some(@memory) } else { none })
   claim if fails { identical(self, old self) }
   claim identical(@form, old @form)
+
+  // Only the section's own count, list or yes/no can lose an answer, or have one altered.
+  claim every place: Place {
+    place.question == change.section().question
+      or (old self).stored(place).is_empty()
+      or any moved: Place {
+        moved.question == place.question
+          and memory.have_same_values(@stored(moved), (old self).stored(place))
+      }
+  }
 
   outcome = edits.outcome(@form, @snapshot(), change)
   @memory = take outcome.memory
@@ -274,6 +286,11 @@ pub fn Interview.apply(edit self, change: Edit) fails EditRefusal {
 
 // Says what `apply` would do, without doing it.
 pub fn Interview.preview_edit(self, change: Edit) -> Preview fails EditRefusal {
+  claim succeeds == (@memory_after(change) is not none)
+  claim if succeeds and @memory_after(change) is some(after) {
+    result.comes_true(@form, after, route.retrace(@form, after))
+  }
+
   edits.preview(@form, @snapshot(), edits.outcome(@form, @snapshot(), change))
 }
 
@@ -315,6 +332,12 @@ internal spec fn Interview.takes(self, place: Place, value: Value) -> Bool {
   @stop(place) is some(stop)
     and stop.context is not none
     and stop.question.kind.normalize(value) is not none
+}
+
+// The memory that an edit leads to, or none if it's refused.
+internal fn Interview.memory_after(self, change: Edit) -> Memory? {
+  outcome = edits.outcome(@form, @snapshot(), change) catch _ { return none }
+  outcome.memory
 }
 
 // Whether a preview says exactly how two states of an interview differ, apart from at one place.

@@ -93,6 +93,13 @@ fn Renaming.apply(self, round: Str) -> Text {
   }
 }
 
+// Putting a round in where it was taken out gives every round its old name.
+pub proof fn putting_in_undoes_taking_out(number: Int, name: Text, round: Text) {
+  require number >= 1, number_of(name) is none, round != name
+
+  claim Renaming.put_in(number, name).apply(Renaming.take_out(number, name).apply(round)) == round
+}
+
 // A name such as "02" isn't a round's number. It was an item's, in another version of the form.
 fn number_of(round: Str) -> Int? {
   number = try round.to_int()
@@ -107,6 +114,9 @@ pub fn Move.place(self, form: Form, place: Place) -> Place {
   for depth in @section.depths_in(form, place) { rounds[depth] = @renaming.apply(rounds[depth]) }
   Place { question: place.question, rounds }
 }
+
+// This is `place` as a claim can call it. To a proof, it's none if the call doesn't return.
+pub fn Move.destination(self, form: Form, place: Place) -> Place? { @place(form, place) }
 
 // Only the section's own list has names of its rounds as values.
 pub fn Move.value(self, place: Place, value: Value) -> Value {
