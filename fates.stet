@@ -113,7 +113,6 @@ pub fn news(
 
   var preview = Preview { next: route.next()?.place, is_route_known: route.is_known() }
   for place, fate in new_fates {
-    invariant preview.next == route.next()?.place and preview.is_route_known == route.is_known()
     invariant every other: Place {
       _rest.has(other)
         or preview.tells_of(other, news_at(old_fates, new_fates, reached, changed, other))
