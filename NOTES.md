@@ -26,7 +26,7 @@ The owner has decided these five:
 
 The rest:
 - Where several earlier answers could be offered, the one whose context has most answers in common with the present one is. In a tie, it's the one whose context was first answered in later.
-- A new answer replaces the old one from the same context. That old value is the only thing that's ever forgotten.
+- A new answer replaces the old one from the same context. So does the count or yes/no that an edit gives. Apart from a renamed item's old name, that old value is the only thing that's ever forgotten.
 - The choices of a `many_of` are stored and submitted sorted, so their order is never a change, but its rounds follow the order of the options. The order of a `list` is part of its value.
 - Texts are compared exactly, and may be empty. Answering a list with an item spelled differently starts a new round, and the old round's answers go dormant. Only the `:rename` edit takes them along.
 - A question that the route skipped fails `equals`, `includes` and `at_least`, and ends a `while_yes`. It's absent from a context, which differs from having any answer.
@@ -36,11 +36,11 @@ The rest:
 - An answer inside an undecided branch or section is on hold, even if something else would keep it off the route or stop it from counting.
 - Confirming an answer that already stands is refused.
 - Saved JSON is trusted to be what `json.encode` wrote. If it's edited to have two answers for one context, only the first can stand, and a place with an empty list of answers still has a fate.
-- A preview lists only the places that would join the route, whose fate changes, or where another stored answer would stand, and never the changed place itself. A dormant answer that would go on hold but stay off the route isn't listed, and nor is a question that would leave the route without ever having been answered.
+- An answer's preview lists only the places that would join the route, whose fate changes, or where another stored answer would stand, and never the changed place itself. A dormant answer that would go on hold but stay off the route isn't listed, and nor is a question that would leave the route without ever having been answered.
 - An answer that was saved under a wider context than its question now has, such as every pet's kind, needs confirming like any other from another context.
 - Under a revised form, answers are matched by question id and rounds. One that no longer fits its question is kept, but neither counts nor is offered, and a waiting question that has only such answers is unanswered, not on hold. If a `list` becomes a `many_of`, an answer that fits but isn't sorted needs confirming, which sorts it. Rewording a question changes nothing, so give it a new id if its meaning changes.
 - A removed round is named "removed #1", or by the next such name that nothing stored uses. Its answers are dormant, and never on hold.
 - A list that drives no section can't have an item renamed, and nor can a `many_of`. Renaming an item to its own name is refused, as that name is in use.
 - A returning round displaces every later one, so its own yes/no becomes yes if any of those is on the route or has an answer on hold.
-- The preview of a removal lists dormant answers among those that it takes away, but not those that another removal has already taken. The preview of putting back treats the returning answers as dormant ones, so it doesn't list those that stay off the route. It lists the round's own yes/no unless it changes that answer.
+- An edit's preview goes by the same rules as an answer's, once the old places have their new names. The preview of a removal lists dormant answers among those that it takes away, but not those that another removal has already taken. The preview of putting back treats the returning answers as dormant ones, so it doesn't list those that stay off the route. It lists the round's own yes/no unless it changes that answer.
 - Under a revised form, an edit leaves a place as it is if the form no longer has its question, or has it inside more or fewer sections. The contexts of the answers there still follow the edit. If a revision moves a question into a section over a list, a removed round's name is taken for an item's, as any other round's is.
