@@ -1,8 +1,8 @@
 # Notes
 
 ## Open questions about the spec
-- Are a counted section's rounds "on the route" while a branch skips the section? For now they are, from 1 to the standing count. Putting back has to count them that way, since a removal can itself close the branch.
-- Where does a round go back to in an "add another" section that's off the route? For now round 1 takes its old number, and any other is refused, since the yes before it can't be given.
+- What should a correction do if a later question was answered under both spellings, so that two of its answers end up with one context? The ticket doesn't say. For now, two equal answers become one. Two that differ are both kept, because of rule 4, but one supersedes the other, which then only shows in `stored`. The respelled one prevails if the corrected place had the old text in those circumstances, as it has for any answer that stands. Otherwise the one that already had the new text does.
+- Does rule 11 cover questions that a correction only brings to light? An answer that was given under the new spelling stands again, by rule 4, and may settle a branch or end a wait, as confirming it would. For now the questions that then come up aren't taken to be more work.
 
 ## Rules that must always hold
 1. What I submit has an answer to every question on my current route, and nothing from a branch that I left.
@@ -15,18 +15,21 @@
 8. Sharing rounds makes no difference to a form in which no two sections have the same driver, either in what it does or in its speed.
 9. After I remove, put back or rename someone, every answer still belongs to the person that I gave it for, and nobody's details are erased.
 10. If I remove someone and put them straight back, or rename them and rename them straight back, everything is exactly as it was.
+11. Unless a condition sees the difference, correcting a spelling never leaves me with more to answer or confirm.
 
 ## Other rules
-The owner has decided these five:
+The owner has decided these seven:
 - An answer whose context returns counts at once, and isn't just offered.
 - Meaning is inherited. If the street depends on the city and the city on the country, then after a change of country the street needs confirming, even once the same city is confirmed.
 - A section's answers don't take on their driver's context, since the programmer says what each question depends on.
 - The caller limits the length of lists and texts. The package limits only counted rounds, to a million by default.
 - The caller checks for a reply from an out-of-date screen, as README.md says. `answer` and `confirm` don't.
+- A counted section that a branch skips still has its standing count of rounds, which can be removed and put back.
+- In an "add another" section that's off the route, only round 1 can be put back.
 
 The rest:
 - Where several earlier answers could be offered, the one whose context has most answers in common with the present one is. In a tie, it's the one whose context was first answered in later.
-- A new answer replaces the old one from the same context. So does the count or yes/no that an edit gives. Apart from a renamed item's old name, that old value is the only thing that's ever forgotten.
+- A new answer replaces the old one from the same context. So does the count or yes/no that an edit gives. Apart from a renamed item's old name and a corrected text's old spelling, that old value is the only thing that's ever forgotten.
 - The choices of a `many_of` are stored and submitted sorted, so their order is never a change, but its rounds follow the order of the options. The order of a `list` is part of its value.
 - Texts are compared exactly, and may be empty. Answering a list with an item spelled differently starts a new round, and the old round's answers go dormant. Only the `:rename` edit takes them along.
 - A question that the route skipped fails `equals`, `includes` and `at_least`, and ends a `while_yes`. It's absent from a context, which differs from having any answer.
@@ -44,3 +47,5 @@ The rest:
 - A returning round displaces every later one, so its own yes/no becomes yes if any of those is on the route or has an answer on hold.
 - An edit's preview goes by the same rules as an answer's, once the old places have their new names. The preview of a removal lists dormant answers among those that it takes away, but not those that another removal has already taken. The preview of putting back treats the returning answers as dormant ones, so it doesn't list those that stay off the route. It lists the round's own yes/no unless it changes that answer.
 - Under a revised form, an edit leaves a place as it is if the form no longer has its question, or has it inside more or fewer sections. The contexts of the answers there still follow the edit. If a revision moves a question into a section over a list, a removed round's name is taken for an item's, as any other round's is.
+- A correction's preview goes by the same rules as an answer's, once the old contexts are respelled. So it lists an answer that was given under the new spelling, and would stand again, as restored.
+- Under a revised form, a correction also respells the contexts of places that the form no longer has. It leaves the items of a list alone, even if the corrected question used to be that list.
