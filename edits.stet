@@ -1,5 +1,7 @@
-// Decides whether a round can be removed, put back or renamed, and what the memory is afterward.
+// Decides whether a round can be removed, put back or renamed, or a spelling corrected, and what
+// the memory is afterward.
 
+import ./corrections { Correction }
 import ./fates { Fate, Preview, Snapshot }
 import ./form { Form }
 import ./memory { Context, Memory, RemovedRound }
@@ -13,14 +15,15 @@ pub type Edit =
   | remove(section: Place, round: Int)
   | put_back(section: Place)
   | rename(list: Place, item: Text, new_name: Text)
+  | correct(place: Place, new_text: Text)
 
-internal spec fn Edit.section(self) -> Place {
+internal spec fn Edit.named(self) -> Place {
   match self {
-    :remove(named, _) | :put_back(named) | :rename(named, _, _) => named
+    :remove(named, _) | :put_back(named) | :rename(named, _, _) | :correct(named, _) => named
   }
 }
 
-// Each case has the place that named the section.
+// Each case has the place that the edit named.
 pub type EditRefusal =
   | no_such_section(Place)
   | driver_does_not_stand(Place)
@@ -31,13 +34,16 @@ pub type EditRefusal =
   | only_round(Place)
   | cannot_say_yes(Place)
   | name_in_use(Place)
+  | not_free_text(Place)
+  | no_standing_answer(Place)
 
-// This leaves out the refused names, which may be private.
+// This leaves out the refused names and texts, which may be private.
 EditRefusal is Shown {
   fn text(self) -> Text {
     match self {
       :no_such_section(place) => "{place} doesn't name a section that can be edited in this way"
-      :driver_does_not_stand(place) => "{place} has no answer that stands"
+      :driver_does_not_stand(place) | :no_standing_answer(place) =>
+        "{place} has no answer that stands"
       :no_such_round(place) => "the section of {place} has no such round on the route"
       :no_such_item(place) => "{place} has no such item"
       :nothing_to_put_back(place) => "the section of {place} has no removed round"
@@ -45,31 +51,51 @@ EditRefusal is Shown {
       :only_round(place) => "the section of {place} would have no round left"
       :cannot_say_yes(place) => "{place} can't be answered in the round before the returning one"
       :name_in_use(place) => "something that's stored for {place} already has that name"
+      :not_free_text(place) => "{place} isn't a free-text question of this form"
     }
   }
 }
 
-// The state that an edit leads to. `answered` has the counts and yes/nos that it gives answers to.
-pub data Outcome { memory: Memory, route: Route, move: Move, answered: List<Place> }
+// The state that an edit leads to. `answered` has the counts and yes/nos that it gives answers to,
+// or the text that it corrects.
+pub data Outcome { memory: Memory, route: Route, rewrite: Rewrite, answered: List<Place> }
+
+// What an edit does throughout the memory.
+pub type Rewrite = move(Move) | correction(Correction)
+
+fn Rewrite.place(self, form: Form, place: Place) -> Place {
+  match self {
+    :move(move) => move.place(form, place)
+    :correction(_) => place
+  }
+}
+
+fn Rewrite.context(self, form: Form, context: Context) -> Context {
+  match self {
+    :move(move) => move.context(form, context)
+    :correction(correction) => correction.context(context)
+  }
+}
 
 pub fn outcome(form: Form, before: Snapshot, change: Edit) -> Outcome fails EditRefusal {
-  claim if succeeds { result.comes_from(form, before.memory, change.section()) }
+  claim if succeeds { result.comes_from(form, before.memory, change.named()) }
 
   match change {
     :remove(named, number) => remove(form, before, numbered_section(form, named), number)
     :put_back(named) => put_back(form, before, numbered_section(form, named))
     :rename(list, item, new_name) => rename(form, before, list, item, new_name)
+    :correct(place, new_text) => correct(form, before, place, new_text)
   }
 }
 
-// Compares the two states as `fates.compare` does, but with the old one under its new names, so
-// that what merely moves is no news.
+// Compares the two states as `fates.compare` does, but with the old one under its new names and
+// spellings, so that what merely moves or is respelled is no news.
 pub fn preview(form: Form, before: Snapshot, after: Outcome) -> Preview {
   claim result.comes_true(form, after.memory, after.route)
 
   var old_fates = Map<Place, Fate>(), taken_away = List<Place>()
   for place, fate in fates.of(form, before.memory, before.route) {
-    new_place = after.move.place(form, place)
+    new_place = after.rewrite.place(form, place)
     is_taken = form.is_removed(new_place) and not form.is_removed(place)
     if is_taken and not before.memory.at(place).is_empty() { taken_away.push(place) }
 
@@ -79,8 +105,8 @@ pub fn preview(form: Form, before: Snapshot, after: Outcome) -> Preview {
 
   old_stops = before.route.stops.map(stop => Stop {
     ..stop,
-    place: after.move.place(form, stop.place),
-    context: stop.context.map(context => after.move.context(form, context)),
+    place: after.rewrite.place(form, stop.place),
+    context: stop.context.map(context => after.rewrite.context(form, context)),
   })
 
   reached = fates.newly_reached(Route { stops: old_stops, gaps: [] }, after.route)
@@ -165,6 +191,23 @@ fn rename(form: Form, before: Snapshot, list: Place, item: Str, new_name: Str) -
   retraced(form, move, before.memory.moved(form, move), none)
 }
 
+fn correct(form: Form, before: Snapshot, place: Place, new_text: Str) -> Outcome fails EditRefusal {
+  claim if succeeds { result.comes_from(form, before.memory, place) }
+
+  if not form.is_free_text(place.question) { fail :not_free_text(place) }
+  standing = before.route.stop(place)?.status.value() else fail :no_standing_answer(place)
+  :text(old_text) = standing else panic("a standing answer fits its question")
+
+  correction = Correction { place, old_text, new_text }
+  memory = before.memory.corrected(correction)
+  Outcome {
+    route: route.retrace(form, memory),
+    memory,
+    rewrite: :correction(correction),
+    answered: [place],
+  }
+}
+
 // Gives the reply, if there is one, and finds the new route. `answered` has any earlier reply's
 // place.
 fn retraced(
@@ -174,7 +217,8 @@ fn retraced(
   reply: Reply?,
   take answered: List<Place> = [],
 ) -> Outcome {
-  claim result.route == route.retrace(form, result.memory) and identical(result.move, move)
+  claim result.route == route.retrace(form, result.memory)
+    and identical(result.rewrite, :move(move))
   claim every place: Place {
     place == reply?.place or result.memory.at(place) == (old memory).at(place)
   }
@@ -184,7 +228,7 @@ fn retraced(
     answered.push(given.place)
   }
 
-  Outcome { route: route.retrace(form, memory), memory, move, answered }
+  Outcome { route: route.retrace(form, memory), memory, rewrite: :move(move), answered }
 }
 
 fn driver_value(route: Route, driver: Place) -> Value fails EditRefusal {
@@ -244,10 +288,10 @@ fn uses_name(form: Form, memory: Memory, section: Section, name: Str) -> Bool {
 
 // The rest is only for claims.
 
-// Whether this has the earlier answers, as a move of the named section leaves them, and their
-// route.
+// Whether this has the earlier answers, as an edit of the named place leaves them, and their route.
 pub spec fn Outcome.comes_from(self, form: Form, before: Memory, named: Place) -> Bool {
-  @route == route.retrace(form, @memory)
-    and @move.section.named == named
-    and @memory.keeps(before, form, @move)
+  @route == route.retrace(form, @memory) and match @rewrite {
+    :move(move) => move.section.named == named and @memory.keeps(before, form, move)
+    :correction(correction) => correction.place == named
+  }
 }

@@ -107,6 +107,12 @@ internal fn Form.instruction(self, position: Size) -> read Instruction? {
 // Returns the position of a question's instruction.
 internal fn Form.find(self, id: Str) -> Size? { @positions.get(id) }
 
+internal fn Form.is_free_text(self, id: Str) -> Bool {
+  @find(id) is some(position)
+    and @instruction(position) is :ask(question)
+    and question.kind == :text
+}
+
 // Returns the position of the first repeated section that a question drives.
 internal fn Form.first_section_driven_by(self, id: Str) -> Size? {
   @instructions.find_where(instruction => {

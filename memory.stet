@@ -1,6 +1,7 @@
 // Keeps each answer with the context that it was given in, and decides what it's worth in another.
 
 import json { Json }
+import ./corrections { Correction }
 import ./form { Form }
 import ./sections { Move, Section }
 import ./values { Fact, Kind, Place, Value, removed_prefix }
@@ -136,6 +137,13 @@ internal spec fn Memory.keeps(self, earlier: Memory, form: Form, move: Move) -> 
 
 internal spec fn have_same_values(one: [Answer], other: [Answer]) -> Bool {
   one.size == other.size and every at, answer in one { answer.value == other[at].value }
+}
+
+// Returns the same places, in the same order, with their answers as a correction leaves them.
+internal fn Memory.corrected(self, correction: Correction) -> Memory {
+  var corrected = Map<Place, List<Answer>>()
+  for place, answers in @answers { corrected[place] = correction.answers(place, answers) }
+  Memory { answers: corrected, removed: @removed }
 }
 
 // Returns a name for a round that's about to be removed. A name can outlive its removal, at a place

@@ -263,15 +263,15 @@ pub fn Interview.confirm(edit self, place: Place) fails Refusal {
   }
 }
 
-// Removes, puts back or renames a round, in all that's stored.
+// Removes, puts back or renames a round, or corrects a spelling, in all that's stored.
 pub fn Interview.apply(edit self, change: Edit) fails EditRefusal {
   claim identical((old self).memory_after(change), if succeeds { some(@memory) } else { none })
   claim if fails { identical(self, old self) }
   claim identical(@form, old @form)
 
-  // Only the section's own count, list or yes/no can lose an answer, or have one altered.
+  // Only the count, list, yes/no or text that's named can lose an answer, or have one altered.
   claim every place: Place {
-    place.question == change.section().question
+    place.question == change.named().question
       or (old self).stored(place).is_empty()
       or any moved: Place {
         moved.question == place.question

@@ -25,6 +25,8 @@ test "the refusal of an edit names its section" {
     :only_round(place),
     :cannot_say_yes(place),
     :name_in_use(place),
+    :not_free_text(place),
+    :no_standing_answer(place),
   )
 
   expect "{refusal}".contains("litter[Rex]")

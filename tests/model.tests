@@ -430,6 +430,7 @@ fn Model.plan(self, change: Edit) -> Plan? {
     :remove(section, number) => @plan_removal(section, number)
     :put_back(section) => @plan_return(section)
     :rename(list, item, new_name) => @plan_renaming(list, item, new_name)
+    :correct(_, _) => panic("no random edit is a correction")
   }
 }
 
@@ -641,7 +642,7 @@ fn try_edit(edit rng: Rng, steps: [Step], edit interview: Interview, edit model:
   match change {
     :remove(section, _) => undone.apply(:put_back(section))
     :rename(list, item, new_name) => undone.apply(:rename(list, new_name, item))
-    :put_back(_) => return
+    :put_back(_) | :correct(_, _) => return
   }
 
   expect_same(undone, before)

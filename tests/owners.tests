@@ -68,6 +68,7 @@ fn Roster.follow(edit self, change: Edit, rounds_on_route: Int) {
       @owners[new_name] = @owner(name)
       _ = @owners.swap_remove(name)
     }
+    :correct(_, _) => {}
   }
 }
 
