@@ -198,8 +198,13 @@ fn correct(form: Form, before: Snapshot, place: Place, new_text: Str) -> Outcome
   standing = before.route.stop(place)?.status.value() else fail :no_standing_answer(place)
   :text(old_text) = standing else panic("a standing answer fits its question")
 
-  correction = Correction { place, old_text, new_text }
-  memory = before.memory.corrected(correction)
+  correction = Correction(before.memory, place, old_text, new_text)
+  memory = if new_text == old_text {
+    before.memory
+  } else {
+    before.memory.corrected(form, correction)
+  }
+
   Outcome {
     route: route.retrace(form, memory),
     memory,

@@ -27,8 +27,9 @@ pub fn Status.value(self) -> Value? {
 // around it.
 pub data RemovedRound { driver: Place, number: Int, name: Text } where number >= 1
 
-// A place has one answer for each context that it has been answered in. Nothing here records the
-// route or the time of a change, which is why changing an answer back leaves no trace.
+// A place has one answer for each context that it has been answered in, and right behind it any
+// that it superseded when a correction gave them the same context. Nothing here records the route
+// or the time of a change, which is why changing an answer back leaves no trace.
 pub type Memory {
   answers: Map<Place, List<Answer>>,
   removed: List<RemovedRound> = [],  // The most recent is last.
@@ -140,9 +141,9 @@ internal spec fn have_same_values(one: [Answer], other: [Answer]) -> Bool {
 }
 
 // Returns the same places, in the same order, with their answers as a correction leaves them.
-internal fn Memory.corrected(self, correction: Correction) -> Memory {
+internal fn Memory.corrected(self, form: Form, correction: Correction) -> Memory {
   var corrected = Map<Place, List<Answer>>()
-  for place, answers in @answers { corrected[place] = correction.answers(place, answers) }
+  for place, answers in @answers { corrected[place] = correction.answers(form, place, answers) }
   Memory { answers: corrected, removed: @removed }
 }
 
@@ -247,7 +248,8 @@ fn position_of(answers: [Answer], context: Context) -> Size? {
   answers.find_where(answer => answer.context == context)
 }
 
-// Returns the answer whose context has most in common with this one. The later one wins a tie.
+// Returns the answer whose context has most in common with this one. The later one wins a tie,
+// unless it's superseded by the other.
 fn nearest(answers: [Answer], kind: Kind, context: Context) -> Answer? {
   claim (result is not none) == answers.any(answer => kind.accepts(answer.value))
   claim if result is some(answer) { answers.has(answer) and kind.accepts(answer.value) }
@@ -266,7 +268,8 @@ fn nearest(answers: [Answer], kind: Kind, context: Context) -> Answer? {
 
     shared_count = answer.context.count(fact => facts.has(fact))
     prove shared_count == in_common(answer, context)
-    if kind.accepts(answer.value) and shared_count >= most_shared {
+    is_superseded = best is some(offer) and offer.context == answer.context
+    if kind.accepts(answer.value) and shared_count >= most_shared and not is_superseded {
       best = answer
       most_shared = shared_count
     }
