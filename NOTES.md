@@ -48,4 +48,5 @@ The rest:
 - An edit's preview goes by the same rules as an answer's, once the old places have their new names. The preview of a removal lists dormant answers among those that it takes away, but not those that another removal has already taken. The preview of putting back treats the returning answers as dormant ones, so it doesn't list those that stay off the route. It lists the round's own yes/no unless it changes that answer.
 - Under a revised form, an edit leaves a place as it is if the form no longer has its question, or has it inside more or fewer sections. The contexts of the answers there still follow the edit. If a revision moves a question into a section over a list, a removed round's name is taken for an item's, as any other round's is.
 - A correction's preview goes by the same rules as an answer's, once the old contexts are respelled. So it lists an answer that was given under the new spelling, and would stand again, as restored.
+- A superseded answer never stands. It's only offered if, under a revised form, the one that superseded it no longer fits.
 - Under a revised form, a correction also respells the contexts of places that the form no longer has. It leaves the items of a list alone, even if the corrected question used to be that list.

@@ -6,11 +6,11 @@ import ./helpers { expect_same, numbers, outline, reply, say, submitted, texts }
 
 const mend_employer = Edit.correct(at("employer"), "Acme Ltd")
 
-fn job_form() -> Form {
+fn job_form(most_pay: Int = 999) -> Form {
   Form([
     ask("year", "", :text),
     ask("employer", "", :text),
-    ask("pay", "", :number(0, 999), depends_on: ["year", "employer"]),
+    ask("pay", "", :number(0, most_pay), depends_on: ["year", "employer"]),
     ask("bonus", "", :number(0, 999), depends_on: ["pay"]),
   ])
 }
@@ -55,6 +55,13 @@ test "a superseded answer isn't offered in place of the one that prevailed" {
   interview.apply(mend_employer)
   say(edit interview, [("year", "2026")])
   expect outline(interview) == "year=2026 employer=Acme Ltd pay~100 bonus…"
+}
+
+test "a superseded answer needs confirming, even if the one that prevailed no longer fits" {
+  var interview = job(other_pay: 50)
+  interview.apply(mend_employer)
+  expect outline(Interview.resume(job_form(most_pay: 99), interview.memory))
+    == "year=2025 employer=Acme Ltd pay~50 bonus…"
 }
 
 test "an answer that has superseded another can be changed and changed back" {

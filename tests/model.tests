@@ -8,9 +8,9 @@ import ../retrace {
   Value,
 }
 import ./helpers { expect_same }
-import ./random_forms { random_household, random_steps, random_value }
+import ./random_forms { random_household, random_steps, random_texts, random_value }
 
-data Entry { place: Place, context: Set<Fact>, value: Value }
+data Entry { place: Place, context: Set<Fact>, value: Value, is_superseded: Bool = false }
 
 // `section` is the path to the section's step in the form. A `while_yes` has no `driver` to share.
 data Round { section: Text, driver: Text?, name: Text }
@@ -36,6 +36,7 @@ type Model {
   laps: List<List<Round>> = [],  // The path of each round of a `while_yes` that's on the route.
   loops: List<Loop> = [],
   homes: Map<Text, List<Loop>> = Map(),  // The sections around each question.
+  depends_on: Map<Text, List<Text>> = Map(),
 }
 
 fn replayed(steps: [Step], log: [Entry], removals: [Removal] = []) -> Model {
@@ -49,7 +50,10 @@ fn Model.survey(edit self, steps: [Step], address: Str, around: List<Loop>) {
   for index, step in steps {
     here = "{address}/{index}"
     match step {
-      :ask(question) => @homes[question.id] = around
+      :ask(question) => {
+        @homes[question.id] = around
+        @depends_on[question.id] = question.depends_on
+      }
       :when(_, body) => @survey(body, "{here}y", around)
       :either(_, body, otherwise) => {
         @survey(body, "{here}y", around)
@@ -147,7 +151,7 @@ fn Model.visit(edit self, question: Question, path: [Round]) {
   })
 
   tidy = @fitting(place, question.kind).filter(e => e.value == tidied(question.kind, e.value))
-  value = tidy.first_where(entry => entry.context == context)?.value
+  value = tidy.first_where(entry => entry.context == context and not entry.is_superseded)?.value
   @visits.push(Visit { place, path, context, value, kind: question.kind })
 }
 
@@ -213,13 +217,14 @@ fn Model.facts(self, ids: List<Text>, path: [Round]) -> List<Fact>? {
 
 fn Model.visit_at(self, place: Place) -> Visit? { @visits.first_where(v => v.place == place) }
 
-// Returns the latest answer from each context, in the order that the contexts first came up.
+// Returns the latest answer from each context, in the order that the contexts first came up, and
+// those that a correction has superseded.
 fn Model.stored(self, place: Place) -> List<Entry> {
   var entries = List<Entry>()
   for entry in @log.filter(entry => entry.place == place) {
     match entries.find_where(earlier => earlier.context == entry.context) {
-      some(at) => entries[at] = entry
-      none => entries.push(entry)
+      some(at) if not entry.is_superseded => entries[at] = entry
+      else => entries.push(entry)
     }
   }
 
@@ -230,11 +235,14 @@ fn Model.fitting(self, place: Place, kind: Kind) -> List<Entry> {
   @stored(place).filter(entry => fits(kind, entry.value))
 }
 
+fn bare(entry: Entry) -> Entry { Entry { ..entry, is_superseded: false } }
+
 // The sort is stable, so the later of two that are as near comes last.
 fn Model.offer(self, visit: Visit) -> Entry? {
   if visit.value is not none { return none }
   context = try visit.context
-  entries = @fitting(visit.place, visit.kind)
+  by_context = @fitting(visit.place, visit.kind).chunks_by(entry => entry.context)
+  entries = by_context.map(alike => bare(alike[0]))
   entries.sorted_by(entry => entry.context.intersection(context).size).last()
 }
 
@@ -355,6 +363,7 @@ fn Model.after_shuffle(self, shuffle: Shuffle) -> Model {
   log = @log.map(entry => {
     fact = @shuffled_fact(shuffle, Fact { place: entry.place, value: entry.value })
     Entry {
+      ..entry,
       place: fact.place,
       value: fact.value,
       context: @shuffled_context(shuffle, entry.context),
@@ -430,7 +439,7 @@ fn Model.plan(self, change: Edit) -> Plan? {
     :remove(section, number) => @plan_removal(section, number)
     :put_back(section) => @plan_return(section)
     :rename(list, item, new_name) => @plan_renaming(list, item, new_name)
-    :correct(_, _) => panic("no random edit is a correction")
+    :correct(_, _) => panic("a correction moves no rounds, so it needs no plan")
   }
 }
 
@@ -542,6 +551,72 @@ fn Model.edited(self, steps: [Step], plan: Plan) -> (Model, Preview) {
   (after, Preview { ..preview, taken_away })
 }
 
+// Corrections
+
+data Respelling { wrong: Fact, right: Fact }
+
+fn Respelling.fact(self, fact: Fact) -> Fact {
+  if fact == @wrong { @right } else { fact }
+}
+
+fn Respelling.context(self, context: Set<Fact>) -> Set<Fact> {
+  Set.of(context.map(fact => @fact(fact)))
+}
+
+// Returns the model after a correction, and its preview, or none if it's refused.
+fn Model.corrected(self, steps: [Step], place: Place, text: Str) -> (Model, Preview)? {
+  standing = try @visit_at(place)
+  if standing.kind != :text or standing.value is none { return none }
+  mend = Respelling { wrong: fact_of(standing), right: Fact { place, value: :text(text) } }
+  var log = @log
+  if mend.wrong != mend.right {
+    log = Set.of(@log.map(entry => entry.place)).keys().flat_map(each => @respelled(mend, each))
+  }
+
+  after = replayed(steps, log, @removals)
+  visits = @visits.map(visit => Visit { ..visit, context: visit.context.map(c => mend.context(c)) })
+  (after, expected_preview(Model { visits }, @fates(), after, [place]))
+}
+
+// Returns what's stored at a place after a correction.
+fn Model.respelled(self, mend: Respelling, place: Place) -> List<Entry> {
+  stored = @stored(place)
+  var entries = List<Entry>()
+  for entry in stored {
+    context = mend.context(entry.context)
+    rivals = stored.filter(other => mend.context(other.context) == context)
+    own_context = @basis_in(entry.context, mend.wrong.place)
+    own = @stored(mend.wrong.place).first_where(each => each.context == own_context)?.value
+    spelling = if own == mend.wrong.value { mend.wrong } else { mend.right }
+    if entry != (rivals.first_where(rival => rival.context.has(spelling)) else rivals[0]) {
+      continue
+    }
+
+    values = ([entry] + rivals).map(each => mend.fact(Fact { place, value: each.value }).value)
+    for index, value in Set.of(values).keys() {
+      entries.push(Entry { place, context, value, is_superseded: index > 0 })
+    }
+  }
+
+  entries
+}
+
+// Returns those of a context's answers that a place depends on, directly or through others.
+fn Model.basis_in(self, context: Set<Fact>, place: Place) -> Set<Fact> {
+  ids = @depends_on.get(place.question) else panic("it's asked")
+  path = @path_at(place) else panic("it's asked")
+  direct = context.keys().filter(fact => {
+    ids.has(fact.place.question) and @path_at(fact.place) is some(earlier) and agree(earlier, path)
+  })
+
+  Set.of(direct + direct.flat_map(fact => @basis_in(context, fact.place).keys()))
+}
+
+fn Model.path_at(self, place: Place) -> List<Round>? {
+  home = try @homes.get(place.question)
+  if home.size == place.rounds.size { path_of(home, place.rounds) } else { none }
+}
+
 // Comparing an interview with the model
 
 fn entry_of(place: Place, answer: Answer) -> Entry {
@@ -569,7 +644,8 @@ fn expect_agreement(interview: Interview, model: Model) {
   fates = model.fates()
   expect interview.fates().entry_list() == fates.entry_list()
   for place, _ in fates {
-    expect interview.stored(place).map(answer => entry_of(place, answer)) == model.stored(place)
+    expect interview.stored(place).map(answer => entry_of(place, answer))
+      == model.stored(place).map(bare)
   }
 
   if model.next() is none {
@@ -648,6 +724,25 @@ fn try_edit(edit rng: Rng, steps: [Step], edit interview: Interview, edit model:
   expect_same(undone, before)
 }
 
+// Tries a correction in both the interview and the model. Most are to a text that's also answered.
+fn try_correction(edit rng: Rng, steps: [Step], edit interview: Interview, edit model: Model) {
+  places = model.fates().keys()
+  place = places[rng.below(places.size)]
+  text = ["x", "y", "x", "y", "z"][rng.below(5)]
+  (after, preview) = model.corrected(steps, place, text) else {
+    before = interview
+    expect interview.preview_edit(:correct(place, text)) fails _
+    expect interview.apply(:correct(place, text)) fails _
+    return expect_same(interview, before)
+  }
+
+  expect interview.preview_edit(:correct(place, text)) == preview
+  interview.apply(:correct(place, text))
+  expect interview.value(place) == :text(text)
+  expect_agreement(interview, after)
+  model = after
+}
+
 fn reloaded(steps: [Step], interview: Interview) -> Interview {
   Interview.resume(Form(steps), json.decode(json.encode(interview.memory)))
 }
@@ -707,6 +802,22 @@ test "edits agree with the model, as the interview is saved and resumed under re
     for _ in 0..12 {
       take_turn(edit rng, steps, edit interview, edit model)
       try_edit(edit rng, steps, edit interview, edit model)
+    }
+  }
+}
+
+test "corrections agree with the model, among other edits and under revised forms" (seed: u32) {
+  set_time_limit(120s)
+  var rng = random.new(Int(seed) + 1), interview = Interview(Form([])), model = Model {}
+  for version in [0, 0, 1, 0] {
+    steps = random_texts(seed, version)
+    interview = reloaded(steps, interview)
+    model = replayed(steps, model.log, model.removals)
+    expect_agreement(interview, model)
+    for _ in 0..3 {
+      for _ in 0..6 { take_turn(edit rng, steps, edit interview, edit model) }
+      try_edit(edit rng, steps, edit interview, edit model)
+      for _ in 0..2 { try_correction(edit rng, steps, edit interview, edit model) }
     }
   }
 }

@@ -11,6 +11,7 @@ data Asked { id: Text, kind: Kind, drivers: List<Text> = [] }
 type Maker {
   rng: Rng,
   reviser: Rng? = none,
+  kinds: List<Kind> = [:yes_no, :number(0, 2), :one_of(["x", "y"]), :many_of(["y", "x"]), :list],
   asked: List<Asked> = [],
   drivers: List<Text> = [],     // Those of the sections around the next step.
   favorites: List<Asked> = [],  // These drive half of the blocks.
@@ -30,6 +31,15 @@ pub fn random_household(seed: Int, most_cars: Int = 2) -> List<Step> {
   first: List<Step> = [maker.question(:list), maker.question(:number(1, most_cars))]
   maker.favorites = maker.asked
   first + [maker.block(2), maker.block(2), maker.block(2)]
+}
+
+// Makes a form whose questions are mostly free texts, in and around sections that share rounds.
+pub fn random_texts(seed: Int, version: Int = 0) -> List<Step> {
+  reviser = if version > 0 { random.new(seed + version) } else { none }
+  var maker = Maker { rng: random.new(seed), reviser, kinds: [:text, :text, :text, :yes_no] }
+  first: List<Step> = [maker.question(:text), maker.question(:list), maker.question(:number(1, 2))]
+  maker.favorites = maker.asked
+  first + maker.steps(4, 2)
 }
 
 pub fn random_value(edit rng: Rng, kind: Kind) -> Value {
@@ -71,8 +81,7 @@ fn Maker.steps(edit self, count: Int, depth: Int) -> List<Step> {
     if depth > 0 and not @asked.is_empty() and @rng.below(2) == 0 {
       steps.push(@block(depth - 1))
     } else {
-      kinds: List<Kind> = [:yes_no, :number(0, 2), :one_of(["x", "y"]), :many_of(["y", "x"]), :list]
-      steps.push(@question(kinds[@rng.below(kinds.size)]))
+      steps.push(@question(@kinds[@rng.below(@kinds.size)]))
     }
   }
 
