@@ -2,7 +2,7 @@
 // compared with each other, so the speed of the machine doesn't matter.
 
 import json
-import retrace { Context, Edit, Fact, Form, Interview, Memory, Step, Value, ask, at }
+import retrace { Context, Edit, Fact, Form, Interview, Memory, Place, Step, Value, ask, at }
 
 const small = 500
 const scale = 64
@@ -20,33 +20,82 @@ Superlinear is Shown {
 
 fn main() {
   for style in Style.all {
-    (few, many) = (times(style, small), times(style, small * scale))
-    for call, short in few {
-      long = many.get(call) else panic("both sizes make the same calls")
-      Console.print("{style}: {call} grew from {short} to {long}")
-      if long > short * most_time { fail Superlinear { call: "{style}: {call}" } }
-    }
+    compare("{style}", times(style, small), times(style, small * scale))
+  }
+
+  compare(
+    "both spellings",
+    times_with_both_spellings(small),
+    times_with_both_spellings(small * scale),
+  )
+}
+
+fn compare(title: Str, few: Map<Text, Duration>, many: Map<Text, Duration>) {
+  for call, short in few {
+    long = many.get(call) else panic("both sizes make the same calls")
+    Console.print("{title}: {call} grew from {short} to {long}")
+    if long > short * most_time { fail Superlinear { call: "{title}: {call}" } }
   }
 }
 
 // Each edit is of the first round, so that all the others move.
 fn times(style: Style, size: Size) -> Map<Text, Duration> {
   who = at("who")
-  changes: List<(Text, Edit)> = if style == :listed {
+  var changes: List<(Text, Edit)> = if style == :listed {
     [("renaming", :rename(who, "1", "one")), ("renaming back", :rename(who, "one", "1"))]
   } else {
     [("removing", :remove(who, 1)), ("putting back", :put_back(who))]
   }
 
+  name = at("name", ["1"])
+  changes += [
+    ("correcting", :correct(name, "Ann")),
+    ("correcting back", :correct(name, "person 1")),
+  ]
+
   var interview = finished(style, size), best = Map<Text, Duration>()
   for _ in 0..3 {
-    for (name, change) in changes {
-      time(edit best, "a preview of {name}", () => { _ = interview.preview_edit(change) })
-      time(edit best, name, () => interview.apply(change))
+    for (call, change) in changes {
+      time(edit best, "a preview of {call}", () => { _ = interview.preview_edit(change) })
+      time(edit best, call, () => interview.apply(change))
     }
   }
 
   _ = interview.submit()
+  best
+}
+
+// Two places have answers from many years, and in each year the pay has one for each spelling.
+fn times_with_both_spellings(years: Size) -> Map<Text, Duration> {
+  job = Form([
+    ask("year", "", :number(1, years)),
+    ask("employer", "", :text, depends_on: ["year"]),
+    ask("pay", "", :text, depends_on: ["employer"]),
+  ])
+
+  var employers = List<Text>(), pays = List<Text>()
+  for number in 1..=years {
+    year = Fact { place: at("year"), value: :number(number) }
+    employers.push(answer(:text("Ldt"), [year]))
+    for spelling in ["Ltd", "Ldt"] {
+      employer = Fact { place: at("employer"), value: :text(spelling) }
+      pays.push(answer(:text("from {spelling}"), [employer, copy year]))
+    }
+  }
+
+  memory = saved([
+    entry("year", [], :number(1)),
+    history(at("employer"), employers),
+    history(at("pay"), pays),
+  ])
+  change = Edit.correct(at("employer"), "Ltd")
+  var best = Map<Text, Duration>()
+  for _ in 0..3 {
+    var interview = Interview.resume(job, memory)
+    time(edit best, "a preview of correcting", () => { _ = interview.preview_edit(change) })
+    time(edit best, "correcting", () => interview.apply(change))
+  }
+
   best
 }
 
@@ -84,10 +133,17 @@ fn finished(style: Style, size: Size) -> Interview {
   }
 
   entries.push(entry("rent", [], :text("900"), names.sorted_by(fact => fact.place)))
-  Interview.resume(form(style, size), json.decode<Memory>("\{\"answers\":[{entries.join(",")}]}"))
+  Interview.resume(form(style, size), saved(entries))
 }
 
+fn saved(entries: [Text]) -> Memory { json.decode<Memory>("\{\"answers\":[{entries.join(",")}]}") }
+
 fn entry(id: Str, rounds: List<Text>, value: Value, context: Context = []) -> Text {
-  answer = "\{\"value\":{json.encode(value)},\"context\":{json.encode(context)}}"
-  "[{json.encode(at(id, rounds))},[{answer}]]"
+  history(at(id, rounds), [answer(value, context)])
+}
+
+fn history(place: Place, answers: [Text]) -> Text { "[{json.encode(place)},[{answers.join(",")}]]" }
+
+fn answer(value: Value, context: Context) -> Text {
+  "\{\"value\":{json.encode(value)},\"context\":{json.encode(context)}}"
 }
