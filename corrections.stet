@@ -30,16 +30,22 @@ pub fn Correction.context(self, context: Context) -> Context {
   context.map(fact => Fact { place: fact.place, value: @value(fact.place, fact.value) })
 }
 
-// Respells a place's answers. If it was answered under both spellings, two can end up with one
-// context. The one that prevails keeps its position, and the other goes right behind it, where it's
-// superseded but not erased. Equal ones become one.
 pub fn Correction.answers(self, form: Form, place: Place, answers: [Answer]) -> List<Answer> {
+  claim @respelling().turns(place, answers, result)
+
   respelled = answers.map(answer => Answer {
     value: @value(place, answer.value),
     context: @context(answer.context),
   })
 
-  if respelled.size <= 1 { return respelled }
+  if respelled.size > 1 { @merged(form, answers, respelled) } else { respelled }
+}
+
+// If a place was answered under both spellings, two answers can end up with one context. The one
+// that prevails keeps its position, and the other goes right behind it, where it's superseded but
+// not erased. Equal ones become one.
+fn Correction.merged(self, form: Form, answers: [Answer], respelled: [Answer]) -> List<Answer> {
+  claim every answer: Answer { result.has(answer) == respelled.has(answer) }
 
   // This has the position of the answer that prevails in each context.
   var leaders = Map<Context, Size>()
@@ -106,4 +112,36 @@ fn lookups_from(form: Form, place: Place) -> List<Lookup> {
       form.scope(position).map(series => form.scope(own).find(series).map(at => place.rounds[at]))
     Lookup { position, rounds }
   })
+}
+
+// The rest is only for claims.
+
+// What a correction is meant to do.
+pub data Respelling { place: Place, old_text: Text, new_text: Text }
+
+pub spec fn Correction.respelling(self) -> Respelling {
+  Respelling { place: @place, old_text: @old_text, new_text: @new_text }
+}
+
+// Whether a place's answers are just its earlier ones, respelled, in any order.
+pub spec fn Respelling.turns(self, place: Place, before: [Answer], after: [Answer]) -> Bool {
+  (every was in before {
+    any answer in after { @turns_one(place, was, answer) }
+  })
+    and every answer in after {
+      any was in before { @turns_one(place, was, answer) }
+    }
+}
+
+spec fn Respelling.turns_one(self, place: Place, before: Answer, after: Answer) -> Bool {
+  after.value == @value(place, before.value)
+    and after.context.size == before.context.size
+    and every at, fact in before.context {
+      after.context[at].place == fact.place
+        and after.context[at].value == @value(fact.place, fact.value)
+    }
+}
+
+spec fn Respelling.value(self, place: Place, value: Value) -> Value {
+  if place == @place and value == :text(@old_text) { :text(@new_text) } else { value }
 }

@@ -79,6 +79,9 @@ fn Rewrite.context(self, form: Form, context: Context) -> Context {
 
 pub fn outcome(form: Form, before: Snapshot, change: Edit) -> Outcome fails EditRefusal {
   claim if succeeds { result.comes_from(form, before.memory, change.named()) }
+  claim if succeeds {
+    (result.rewrite is :correction(_)) == (change is :correct(_, _))
+  }
 
   match change {
     :remove(named, number) => remove(form, before, numbered_section(form, named), number)

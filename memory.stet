@@ -142,6 +142,10 @@ internal spec fn have_same_values(one: [Answer], other: [Answer]) -> Bool {
 
 // Returns the same places, in the same order, with their answers as a correction leaves them.
 internal fn Memory.corrected(self, form: Form, correction: Correction) -> Memory {
+  claim every place: Place {
+    correction.respelling().turns(place, @at(place), result.at(place))
+  }
+
   var corrected = Map<Place, List<Answer>>()
   for place, answers in @answers { corrected[place] = correction.answers(form, place, answers) }
   Memory { answers: corrected, removed: @removed }

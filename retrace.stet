@@ -3,6 +3,7 @@
 
 pub module
 
+import ./corrections { Respelling }
 import ./edits
 import ./fates
 import ./form
@@ -269,14 +270,48 @@ pub fn Interview.apply(edit self, change: Edit) fails EditRefusal {
   claim if fails { identical(self, old self) }
   claim identical(@form, old @form)
 
-  // Only the count, list, yes/no or text that's named can lose an answer, or have one altered.
+  // When rounds move, only the section's own count, list or yes/no can lose an answer, or have one
+  // altered.
   claim every place: Place {
-    place.question == change.named().question
+    change is :correct(_, _)
+      or place.question == change.named().question
       or (old self).stored(place).is_empty()
       or any moved: Place {
         moved.question == place.question
           and memory.have_same_values(@stored(moved), (old self).stored(place))
       }
+  }
+
+  // Any free text that stands can be corrected, and nothing else.
+  claim if change is :correct(place, _) {
+    succeeds
+      == ((old self).stop(place) is some(stop)
+        and stop.question.kind == :text
+        and stop.status is :stands(_))
+  }
+
+  // A correction respells just that place's old text, and neither loses nor invents an answer.
+  claim if succeeds and change is :correct(place, new_text) {
+    (old self).value(place) is some(:text(old_text)) and every other: Place {
+      Respelling { place, old_text, new_text }.turns(
+        other,
+        (old self).stored(other),
+        @stored(other),
+      )
+    }
+  }
+
+  // No other place loses a value, even one that was given under the new spelling.
+  claim if change is :correct(place, _) {
+    every other: Place {
+      other == place or every was in (old self).stored(other) {
+        any answer in @stored(other) { answer.value == was.value }
+      }
+    }
+  }
+
+  claim if change is :correct(place, new_text) and (old self).value(place) == :text(new_text) {
+    identical(self, old self)
   }
 
   outcome = edits.outcome(@form, @snapshot(), change)
