@@ -260,24 +260,30 @@ fn nearest(answers: [Answer], kind: Kind, context: Context) -> Answer? {
   claim if result is some(answer) { is_nearest(answer, answers, kind, context) }
 
   facts = Set.of(context)
-  var best: Answer? = none, most_shared = 0
+  var best: Size? = none, most_shared = 0
   for at, answer in answers {
     invariant if best is none {
       most_shared == 0 and every passed in answers[..at] { not kind.accepts(passed.value) }
     }
 
     invariant if best is some(offer) {
-      most_shared == in_common(offer, context) and is_nearest(offer, answers[..at], kind, context)
+      offer < at
+        and kind.accepts(answers[offer].value)
+        and most_shared == in_common(answers[offer], context)
+        and is_nearest(answers[offer], answers[..at], kind, context)
     }
 
     shared_count = answer.context.count(fact => facts.has(fact))
     prove shared_count == in_common(answer, context)
-    is_superseded = best is some(offer) and offer.context == answer.context
-    if kind.accepts(answer.value) and shared_count >= most_shared and not is_superseded {
-      best = answer
+    if kind.accepts(answer.value) and shared_count >= most_shared {
+      best = at
       most_shared = shared_count
     }
   }
 
-  best
+  // Any answer that supersedes this one is just before it.
+  last = try best
+  start =
+    (answers[..last].find_last_where(other => other.context != answers[last].context) else -1) + 1
+  answers[start..last + 1].first_where(answer => kind.accepts(answer.value))
 }
