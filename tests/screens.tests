@@ -1,8 +1,10 @@
 // README.md's check for a reply or an edit from a screen that's out of date.
 
 import json
-import ../retrace { Context, Form, Interview, Place, Step, ask, at }
+import random { Rng }
+import ../retrace { Context, Edit, Form, Interview, Place, Step, Value, ask, at }
 import ./helpers { numbers, reply, say, submitted, texts }
+import ./random_forms { random_texts, random_value }
 
 // What a caller sends along with a question.
 data Screen { place: Place, context: Context? }
@@ -72,4 +74,91 @@ test "a screen is out of date if a revised form changes its question's context" 
   revised = resumed(pay_steps(bonus_depends_on: []), interview)
   expect not show(interview, at("bonus")).is_current(revised)
   expect show(interview, at("pay")).is_current(revised)
+}
+
+// What a screen sends back.
+type Message = answer(Place, Value) | confirm(Place) | apply(Edit)
+
+// Returns none if the message is refused.
+fn Message.sent_to(self, interview: Interview) -> Interview? {
+  var after = copy interview
+  match self {
+    :answer(place, value) => after.answer(place, value) catch _ { return none }
+    :confirm(place) => after.confirm(place) catch _ { return none }
+    :apply(change) => after.apply(change) catch _ { return none }
+  }
+
+  after
+}
+
+// Returns a question's place, and a message of each kind that its screen might send.
+fn random_screen(edit rng: Rng, interview: Interview) -> (Place, List<Message>) {
+  stop = copy if interview.next() is some(next) and rng.below(2) == 0 {
+    next
+  } else {
+    interview.stops()[rng.below(interview.stops().size)]
+  }
+
+  var section = copy stop.place
+  if stop.question.kind == :yes_no { _ = section.rounds.pop() }
+  messages: List<Message> = [
+    :answer(stop.place, random_value(edit rng, stop.question.kind)),
+    :confirm(stop.place),
+    :apply(:correct(stop.place, "z")),
+    :apply(:remove(section, 1 + rng.below(2))),
+    :apply(:put_back(section)),
+    :apply(:rename(section, "x", "z")),
+  ]
+
+  (stop.place, messages)
+}
+
+fn use_another_tab(edit rng: Rng, edit interview: Interview) {
+  (_, messages) = random_screen(edit rng, interview)
+  outcomes = messages.filter_map(message => message.sent_to(interview))
+  if rng.choice(outcomes) is some(outcome) { interview = outcome }
+}
+
+// A revision may sort a list's items, by making it a `many_of`.
+fn values_at(interview: Interview, place: Place) -> List<Value> {
+  interview.stored(place).map(answer => {
+    if answer.value is :items(items) { :items(items.sorted()) } else { answer.value }
+  })
+}
+
+test "whatever passes the check does just what it would have done when it was shown" (seed: u32) {
+  set_time_limit(120s)
+  steps = random_texts(seed)
+  var rng = random.new(Int(seed) + 1), interview = Interview(Form(steps))
+  for _ in 0..40 {
+    (place, messages) = random_screen(edit rng, interview)
+    shown = interview
+    screen = show(shown, place)
+    expect screen.is_current(resumed(steps, shown))
+
+    use_another_tab(edit rng, edit interview)
+    if screen.is_current(interview) {
+      for message in messages { expect message.sent_to(interview) == message.sent_to(shown) }
+    }
+  }
+}
+
+test "under a revised form, a reply that passes the check lands on the answer that was shown" (
+  seed: u32,
+) {
+  set_time_limit(120s)
+  var rng = random.new(Int(seed) + 1), interview = Interview(Form(random_texts(seed)))
+  revised_form = Form(random_texts(seed, version: 1))
+  for _ in 0..80 {
+    use_another_tab(edit rng, edit interview)
+    (place, messages) = random_screen(edit rng, interview)
+    revised = Interview.resume(revised_form, interview.memory)
+    if not show(interview, place).is_current(revised) { continue }
+    for message in messages {
+      if message is :apply(change) and change is not :correct(_, _) { continue }
+      late = message.sent_to(revised) else continue
+      prompt = message.sent_to(interview) else continue
+      expect values_at(late, place) == values_at(prompt, place)
+    }
+  }
 }
