@@ -16,6 +16,7 @@
 9. After I remove, put back or rename someone, every answer still belongs to the person that I gave it for, and nobody's details are erased.
 10. If I remove someone and put them straight back, or rename them and rename them straight back, everything is exactly as it was.
 11. Unless a condition sees the difference, correcting a spelling never leaves me with more to answer or confirm.
+12. If replies and edits are checked as README.md says, none lands on a person or an answer other than the one that I was shown.
 
 ## Other rules
 The owner has decided these seven:
@@ -23,7 +24,7 @@ The owner has decided these seven:
 - Meaning is inherited. If the street depends on the city and the city on the country, then after a change of country the street needs confirming, even once the same city is confirmed.
 - A section's answers don't take on their driver's context, since the programmer says what each question depends on.
 - The caller limits the length of lists and texts. The package limits only counted rounds, to a million by default.
-- The caller checks for a reply from an out-of-date screen, as README.md says. `answer` and `confirm` don't.
+- The caller checks for a reply or an edit from an out-of-date screen, as README.md says. `answer`, `confirm` and `apply` don't.
 - A counted section that a branch skips still has its standing count of rounds, which can be removed and put back.
 - In an "add another" section that's off the route, only round 1 can be put back.
 

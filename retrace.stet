@@ -3,6 +3,9 @@
 
 pub module
 
+import codec
+import json
+import sha256 { Sha256 }
 import ./corrections { Respelling }
 import ./edits
 import ./fates
@@ -174,6 +177,26 @@ pub fn Interview.next(self) -> read Stop? {
   }
 
   @route.next()
+}
+
+// Returns a digest to send with a screen for this place. The screen is out of date once the place
+// has another stamp.
+pub fn Interview.stamp(self, place: Place) -> Text {
+  claim result.size == 64
+
+  // A revised form can change these two without changing the memory.
+  stop = @route.stop(place)
+  context = stop?.context
+  shown = match stop?.status {
+    some(:stands(value)) => some(value)
+    some(:needs_confirming(offer)) => some(offer.value)
+    some(:unanswered | :waiting) | none => none
+  }
+
+  var hash = Sha256.new()
+  hash.add(json.encode(@memory))
+  hash.add(json.encode((place, context, shown)))
+  codec.hex(hash.digest())
 }
 
 // Answers any question on the route that isn't waiting, or changes its answer.

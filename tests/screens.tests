@@ -2,18 +2,18 @@
 
 import json
 import random { Rng }
-import ../retrace { Context, Edit, Form, Interview, Place, Step, Value, ask, at }
+import ../retrace { Edit, Form, Interview, Place, Step, Value, ask, at }
 import ./helpers { numbers, reply, say, submitted, texts }
 import ./random_forms { random_texts, random_value }
 
 // What a caller sends along with a question.
-data Screen { place: Place, context: Context? }
+data Screen { place: Place, stamp: Text }
 
 fn show(interview: Interview, place: Place) -> Screen {
-  Screen { place, context: interview.stop(place)?.context }
+  Screen { place, stamp: interview.stamp(place) }
 }
 
-fn Screen.is_current(self, interview: Interview) -> Bool { show(interview, @place) == self }
+fn Screen.is_current(self, interview: Interview) -> Bool { interview.stamp(@place) == @stamp }
 
 fn resumed(steps: [Step], interview: Interview) -> Interview {
   Interview.resume(Form(steps), json.decode(json.encode(interview.memory)))
@@ -32,14 +32,7 @@ test "a screen is out of date while someone else has its round" {
   expect screen.is_current(interview)
 
   interview.apply(:remove(at("people"), 1))
-  if screen.is_current(interview) {
-    match each(0..3) {
-      0 => interview.answer(screen.place, :text("dust"))
-      1 => interview.apply(:correct(screen.place, "dust"))
-      else => interview.apply(:remove(at("people"), 2))
-    }
-  }
-
+  expect not screen.is_current(interview)
   expect submitted(interview)
     == "people=2 name[1]=Bob allergy[1]=pollen name[2]=Cy allergy[2]=peanuts"
   interview.apply(:put_back(at("people")))
@@ -74,6 +67,36 @@ test "a screen is out of date if a revised form changes its question's context" 
   revised = resumed(pay_steps(bonus_depends_on: []), interview)
   expect not show(interview, at("bonus")).is_current(revised)
   expect show(interview, at("pay")).is_current(revised)
+}
+
+test "a screen is out of date if a revised form changes the answer that it offers" {
+  var interview = job()
+  say(edit interview, [("employer", "Globex")])
+  reply(edit interview, numbers([200]))
+  say(edit interview, [("employer", "Initech")])
+  var steps = pay_steps()
+  steps[1] = ask("pay", "", :number(0, 199), depends_on: ["employer"])
+  expect not show(interview, at("pay")).is_current(resumed(steps, interview))
+}
+
+test "a screen for a section has no question, and goes by the saved progress" {
+  var interview =
+    Interview(Form([:while_yes("more", [ask("name", "", :text), ask("more", "", :yes_no)])]))
+
+  reply(edit interview, [:text("Ann"), :yes_no(true), :text("Bob"), :yes_no(false)])
+  screen = show(interview, at("more"))
+  interview.apply(:remove(at("more"), 1))
+  expect not screen.is_current(interview)
+  interview.apply(:put_back(at("more")))
+  expect screen.is_current(interview)
+}
+
+test "a stamp is short, spells out no answer, and is only good for its own place" {
+  var interview = job()
+  say(edit interview, [("employer", "Globex".repeat(1000))])
+  stamp = interview.stamp(at("pay"))
+  expect stamp.size == 64 and stamp.bytes.all(byte => byte.to_digit(16) is not none)
+  expect interview.stamp(at("bonus")) != interview.stamp(at("tips"))
 }
 
 // What a screen sends back.
