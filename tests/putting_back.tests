@@ -1,5 +1,6 @@
 // Putting a round back into an "add another" section mustn't cost anyone their place.
 
+import random
 import ../retrace { Form, Interview, Value, ask, at }
 import ./helpers { outline, reply, submitted }
 
@@ -35,4 +36,40 @@ test "someone can't be put back ahead of an earlier person who's on hold" {
   interview.confirm(at("more", ["3"]))
   interview.answer(year, :number(2025))
   expect submitted(interview) == "year=2025 name[1]=Ann more[1]=yes name[2]=Bob more[2]=no"
+}
+
+// Accepts all that's offered, and stops at the end or at a new person's name.
+fn confirm_all(edit interview: Interview) {
+  while interview.next() is some(stop) and stop.status is :needs_confirming(_) {
+    interview.confirm(copy stop.place)
+  }
+}
+
+test "whoever was never removed is there in every year, once the offers are confirmed" (seed: u32) {
+  set_time_limit(120s)
+  var rng = random.new(seed), never_removed: List<Text> = ["Ann", "Bob", "Cy", "Di", "Ed"]
+  var interview = yearly(never_removed)
+  for _ in 0..16 {
+    match rng.below(4) {
+      0 => interview.answer(year, :number(2025 + rng.below(3)))
+      1 => if interview.next() is some(stop) {
+        interview.confirm(copy stop.place) catch _ {}
+      }
+      2 => interview.apply(:put_back(more)) catch _ {}
+      else => {
+        number = 1 + rng.below(5)
+        leaver = interview.value(at("name", ["{number}"]))
+        interview.apply(:remove(more, number)) catch _ { continue }
+        never_removed.retain(name => leaver != :text(name))
+      }
+    }
+
+    var finished = copy interview
+    for number in 2025..=2027 {
+      finished.answer(year, :number(number))
+      confirm_all(edit finished)
+      values = finished.stops().filter_map(stop => stop.status.value())
+      expect never_removed.all(name => values.has(:text(name)))
+    }
+  }
 }
