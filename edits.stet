@@ -33,6 +33,7 @@ pub type EditRefusal =
   | count_out_of_range(Place)
   | only_round(Place)
   | cannot_say_yes(Place)
+  | rounds_on_hold(Place)
   | name_in_use(Place)
   | not_free_text(Place)
   | no_standing_answer(Place)
@@ -50,6 +51,7 @@ EditRefusal is Shown {
       :count_out_of_range(place) => "{place} would leave its range"
       :only_round(place) => "the section of {place} would have no round left"
       :cannot_say_yes(place) => "{place} can't be answered in the round before the returning one"
+      :rounds_on_hold(place) => "the section of {place} has rounds on hold, which come first"
       :name_in_use(place) => "something that's stored for {place} already has that name"
       :not_free_text(place) => "{place} isn't a free-text question of this form"
     }
@@ -166,6 +168,11 @@ fn put_back(form: Form, before: Snapshot, section: Section) -> Outcome fails Edi
     say(before.route, section, number - 1, true) else fail :cannot_say_yes(section.named)
   }
 
+  // The rounds may only seem too few because the rest are on hold. Coming in ahead of those, this
+  // one could cut them off with its old no.
+  displaces = section.kind == :add_another and reaches(form, before, section, number)
+  if displaces and number < round.number { fail :rounds_on_hold(section.named) }
+
   move = Move { section, renaming: :put_in(number, round.name) }
   var memory = before.memory.moved(form, move)
   memory.forget_removal(round.name)
@@ -173,7 +180,6 @@ fn put_back(form: Form, before: Snapshot, section: Section) -> Outcome fails Edi
   if section.kind == :counted { return outcome }
 
   // Only the new route can tell whether the round's own yes/no stands.
-  displaces = reaches(form, before, section, number)
   own = outcome.route.stop(section.driver_in("{number}"))?.status.value()
   if own != :yes_no(not displaces) { return outcome }
   own_reply = say(outcome.route, section, number, displaces)

@@ -133,11 +133,34 @@ test "someone who's put back after too few rounds says no, and the dormant ones 
 test "someone who's put back in front of people on hold says yes" {
   var interview = household(["name"])
   interview.apply(:remove(more, 4))
-  interview.answer(at("name", ["1"]), :text("Jo"))
+  interview.answer(at("more", ["3"]), :yes_no(true))
+  reply(edit interview, person("Ed", 2010, false))
+  interview.answer(at("name", ["3"]), :text("Si"))
   interview.apply(:put_back(more))
   expect outline(interview)
-    == "name[1]=Jo born[1]~1970 more[1]=yes name[2]=Di born[2]=2000 more[2]=yes "
-      + "name[3]=Bob born[3]=1980 more[3]=yes name[4]=Cy born[4]=1990 more[4]=no rent~900 phone=555"
+    == "{ann_and_bob} name[3]=Si born[3]~1990 more[3]=yes name[4]=Di born[4]=2000 more[4]=yes "
+      + "name[5]=Ed born[5]=2010 more[5]=no rent~900 phone=555"
+}
+
+test "someone can't take a lower number while that round is on hold" {
+  var interview = household(["name"])
+  interview.apply(:remove(more, 4))
+  interview.answer(at("name", [each("1", "2")]), :text("Jo"))
+  expect_refused(interview, :put_back(more), :rounds_on_hold(more))
+}
+
+test "someone can't take the number of an empty round while a later one is on hold" {
+  var interview = household(["name"])
+  interview.apply(:remove(more, 4))
+
+  // An empty round is removed from the end, and put back in front of Bob.
+  interview.answer(at("more", ["3"]), :yes_no(true))
+  interview.apply(:remove(more, 4))
+  interview.answer(at("more", ["1"]), :yes_no(false))
+  interview.apply(:put_back(more))
+  interview.answer(at("name", ["1"]), :text("Jo"))
+  expect interview.fates().get(at("name", ["2"])) is none
+  expect_refused(interview, :put_back(more), :rounds_on_hold(more))
 }
 
 test "a round can't be put back while the yes before it has to wait" {

@@ -24,6 +24,7 @@ test "the refusal of an edit names its section" {
     :count_out_of_range(place),
     :only_round(place),
     :cannot_say_yes(place),
+    :rounds_on_hold(place),
     :name_in_use(place),
     :not_free_text(place),
     :no_standing_answer(place),

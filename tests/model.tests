@@ -415,10 +415,12 @@ fn Model.last_round(self, section: Place, found: Loop) -> Int? {
 
 // Whether a round from this one on is on the route, or has an answer on hold.
 fn Model.goes_as_far(self, section: Place, found: Loop, first: Int) -> Bool {
+  (@last_round(section, found) else 0) >= first or @has_on_hold(section, first)
+}
+
+fn Model.has_on_hold(self, section: Place, first: Int) -> Bool {
   later = Shuffle { section, names: Map.of(numbers_from(first), n => ("{n}", "later")) }
-  (@last_round(section, found) else 0) >= first or @log.any(entry => {
-    @shuffled(later, entry.place) != entry.place and @fate(entry.place) == :on_hold
-  })
+  @log.any(entry => @shuffled(later, entry.place) != entry.place and @fate(entry.place) == :on_hold)
 }
 
 // No test has anywhere near so many rounds.
@@ -485,6 +487,7 @@ fn Model.plan_return(self, section: Place) -> Plan? {
     return plan
   }
 
+  if number < removal.number and @has_on_hold(section, number) { return none }
   if removal.number > 1 {
     plan.replies.push(try @answer(yes_no_of(section, number - 1), :yes_no(true)))
   }

@@ -1,8 +1,8 @@
 // Putting a round back into an "add another" section mustn't cost anyone their place.
 
 import random
-import ../retrace { Form, Interview, Value, ask, at }
-import ./helpers { outline, reply, submitted }
+import ../retrace { Form, Interview, ask, at }
+import ./helpers { expect_refused, outline, reply, submitted }
 
 const more = at("more")
 const year = at("year")
@@ -26,7 +26,7 @@ test "someone can't be put back ahead of an earlier person who's on hold" {
   var interview = yearly(["Ann", "Bob", "Cy"])
   interview.apply(:remove(more, 3))
   interview.answer(year, :number(2026))
-  expect interview.apply(:put_back(more)) fails _
+  expect_refused(interview, :put_back(more), :rounds_on_hold(more))
 
   interview.confirm(at("more", ["1"]))
   interview.apply(:put_back(more))
