@@ -33,6 +33,47 @@ fn values_at(interview: Interview, id: Str) -> List<Value> {
   interview.stored(at(id)).map(answer => answer.value)
 }
 
+fn pay_form() -> Form {
+  Form([
+    ask("employer", "", :text),
+    ask("pay", "", :number(0, 999), depends_on: ["employer"]),
+    ask("bonus", "", :number(0, 999), depends_on: ["pay"]),
+  ])
+}
+
+const mend_acne = Edit.correct(at("employer"), "Acme")
+
+test "a correction is refused until the answers under both spellings are equal" {
+  var interview = Interview(pay_form())
+  reply(edit interview, texts(["Acme"]) + numbers([100, 5]))
+  say(edit interview, [("employer", "Acne")])
+  reply(edit interview, numbers([100, 7]))
+  expect interview.apply(mend_acne) fails _
+
+  interview.answer(at("bonus"), :number(5))
+  interview.apply(mend_acne)
+  expect submitted(interview) == "employer=Acme pay=100 bonus=5"
+  expect values_at(interview, "pay") == numbers([100])
+  expect values_at(interview, "bonus") == numbers([5])
+}
+
+test "a correction is refused if it would bury a dormant answer" {
+  var interview = Interview(Form([
+    ask("employer", "", :text),
+    ask("pension", "", :yes_no),
+    :when(:equals("pension", :yes_no(true)), [ask("scheme", "", :text, depends_on: ["employer"])]),
+  ]))
+
+  reply(edit interview, [:text("Acme"), :yes_no(true), :text("Gold")])
+  say(edit interview, [("employer", "Acne"), ("scheme", "Silver")])
+  interview.answer(at("pension"), :yes_no(false))
+  expect interview.apply(mend_acne) fails _
+
+  say(edit interview, [("employer", "Acme")])
+  interview.answer(at("pension"), :yes_no(true))
+  expect interview.value(at("scheme")) == :text("Gold")
+}
+
 test "what stood before a correction still stands, and the answer that it supersedes is kept" {
   var interview = job(each(true, false))
   expect interview.preview_edit(mend_employer) == Preview { next: none, is_route_known: true }
