@@ -142,6 +142,10 @@ spec fn Respelling.turns_one(self, place: Place, before: Answer, after: Answer) 
     }
 }
 
-spec fn Respelling.value(self, place: Place, value: Value) -> Value {
+pub spec fn Respelling.context(self, context: Context) -> Context {
+  context.map(fact => Fact { place: fact.place, value: @value(fact.place, fact.value) })
+}
+
+pub spec fn Respelling.value(self, place: Place, value: Value) -> Value {
   if place == @place and value == :text(@old_text) { :text(@new_text) } else { value }
 }

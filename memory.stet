@@ -1,7 +1,7 @@
 // Keeps each answer with the context that it was given in, and decides what it's worth in another.
 
 import json { Json }
-import ./corrections { Correction }
+import ./corrections { Correction, Respelling }
 import ./form { Form }
 import ./sections { Move, Section }
 import ./values { Fact, Kind, Place, Value, removed_prefix }
@@ -149,6 +149,17 @@ internal fn Memory.corrected(self, form: Form, correction: Correction) -> Memory
   var corrected = Map<Place, List<Answer>>()
   for place, answers in @answers { corrected[place] = correction.answers(form, place, answers) }
   Memory { answers: corrected, removed: @removed }
+}
+
+// Whether all that the earlier memory recalls is recalled here too, once it's respelled.
+internal spec fn Memory.recalls_all_of(self, earlier: Memory, respelling: Respelling) -> Bool {
+  every place: Place {
+    every context: Context {
+      if earlier.recall(place, context) is some(value) {
+        @recall(place, respelling.context(context)) == respelling.value(place, value)
+      }
+    }
+  }
 }
 
 // Returns a name for a round that's about to be removed. A name can outlive its removal, at a place

@@ -324,6 +324,12 @@ pub fn Interview.apply(edit self, change: Edit) fails EditRefusal {
     }
   }
 
+  // After a correction, every answer is still the one for its circumstances, as respelled.
+  claim if succeeds and change is :correct(place, new_text) {
+    (old self).value(place) is some(:text(old_text))
+      and @memory.recalls_all_of(old @memory, Respelling { place, old_text, new_text })
+  }
+
   // No other place loses a value, even one that was given under the new spelling.
   claim if change is :correct(place, _) {
     every other: Place {
