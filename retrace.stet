@@ -195,7 +195,7 @@ pub fn Interview.stamp(self, place: Place) -> Text {
 
   var hash = Sha256.new()
   hash.add(json.encode(@memory))
-  hash.add(json.encode((place, context, shown)))
+  hash.add(json.encode((copy place, context, shown)))
   codec.hex(hash.digest())
 }
 
