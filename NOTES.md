@@ -1,8 +1,7 @@
 # Notes
 
 ## Open questions about the spec
-- What should a correction do if a later question was answered under both spellings, so that two of its answers end up with one context? The ticket doesn't say. For now, two equal answers become one. Two that differ are both kept, because of rule 4, but one supersedes the other, which then only shows in `stored`. The respelled one prevails if the corrected place had the old text in those circumstances, as it has for any answer that stands. Otherwise the one that already had the new text does.
-- Does rule 11 cover questions that a correction only brings to light? An answer that was given under the new spelling stands again, by rule 4, and may settle a branch or end a wait, as confirming it would. For now the questions that then come up aren't taken to be more work.
+None.
 
 ## Rules that must always hold
 1. What I submit has an answer to every question on my current route, and nothing from a branch that I left.
@@ -17,9 +16,10 @@
 10. If I remove someone and put them straight back, or rename them and rename them straight back, everything is exactly as it was.
 11. Unless a condition sees the difference, correcting a spelling never leaves me with more to answer or confirm.
 12. If replies and edits are checked as README.md says, none lands on a person or an answer other than the one that I was shown.
+13. After a correction, every answer still counts when its circumstances, as respelled, return.
 
 ## Other rules
-The owner has decided these seven:
+The owner has decided these eight:
 - An answer whose context returns counts at once, and isn't just offered.
 - Meaning is inherited. If the street depends on the city and the city on the country, then after a change of country the street needs confirming, even once the same city is confirmed.
 - A section's answers don't take on their driver's context, since the programmer says what each question depends on.
@@ -27,6 +27,7 @@ The owner has decided these seven:
 - The caller checks for a reply or an edit from an out-of-date screen, as README.md says. `answer`, `confirm` and `apply` don't.
 - A counted section that a branch skips still has its standing count of rounds, which can be removed and put back.
 - In an "add another" section that's off the route, only round 1 can be put back.
+- Questions that a restored answer brings to light after a correction aren't more work, under rule 11.
 
 The rest:
 - Where several earlier answers could be offered, the one whose context has most answers in common with the present one is. In a tie, it's the one whose context was first answered in later.
@@ -49,5 +50,7 @@ The rest:
 - An edit's preview goes by the same rules as an answer's, once the old places have their new names. The preview of a removal lists dormant answers among those that it takes away, but not those that another removal has already taken. The preview of putting back treats the returning answers as dormant ones, so it doesn't list those that stay off the route. It lists the round's own yes/no unless it changes that answer.
 - Under a revised form, an edit leaves a place as it is if the form no longer has its question, or has it inside more or fewer sections. The contexts of the answers there still follow the edit. If a revision moves a question into a section over a list, a removed round's name is taken for an item's, as any other round's is.
 - A correction's preview goes by the same rules as an answer's, once the old contexts are respelled. So it lists an answer that was given under the new spelling, and would stand again, as restored.
+- A correction that has several clashes names the place that was first answered. An answer that no longer fits, or whose place a revised form doesn't have, can clash like any other.
+- Where a correction makes two equal answers one, that takes the old spelling's turn among the offers if the corrected place had the old text in those circumstances, and otherwise the new spelling's.
 - A superseded answer never stands. It's only offered if, under a revised form, the one that superseded it no longer fits.
 - Under a revised form, a correction also respells the contexts of places that the form no longer has. It leaves the items of a list alone, even if the corrected question used to be that list.

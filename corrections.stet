@@ -13,9 +13,21 @@ pub type Correction {
 }
 
 pub fn Correction.new(memory: Memory, place: Place, old_text: Str, new_text: Str) -> Correction {
-  var spellings = Map<Context, Value>()
-  for answer in memory.at(place) { _ = spellings.get_or_insert(answer.context, answer.value) }
-  Correction { place, old_text, new_text, spellings }
+  Correction { place, old_text, new_text, spellings: by_context(memory.at(place)) }
+}
+
+// Returns the value that counts in each context, and so leaves out any that's superseded.
+fn by_context(answers: [Answer]) -> Map<Context, Value> {
+  claim every context: Context { result.get(context) == recalled(answers, context) }
+
+  var values = Map<Context, Value>()
+  for at, answer in answers {
+    invariant every context: Context { values.get(context) == recalled(answers[..at], context) }
+
+    _ = values.get_or_insert(answer.context, answer.value)
+  }
+
+  values
 }
 
 fn Correction.is_misspelled(self, place: Place, value: Value) -> Bool {
@@ -27,44 +39,103 @@ fn Correction.value(self, place: Place, value: Value) -> Value {
 }
 
 pub fn Correction.context(self, context: Context) -> Context {
+  claim result == @respelling().context(context)
+
   context.map(fact => Fact { place: fact.place, value: @value(fact.place, fact.value) })
+}
+
+// Whether two different answers at a place would end up with one context, where only one can count.
+pub fn Correction.clashes(self, place: Place, answers: [Answer]) -> Bool {
+  claim result == @respelling().confuses(place, answers)
+
+  if answers.size < 2 { return false }
+  var values = Map<Context, Value>()
+  counting = by_context(answers)
+  for context, value in counting {
+    invariant every done: Context {
+      if not _rest.has(done) and counting.get(done) is some(was) {
+        values.get(@respelling().context(done)) == @respelling().value(place, was)
+      }
+    }
+
+    invariant every merged: Context {
+      if values.get(merged) is some(kept) {
+        any done: Context {
+          counting.get(done) is some(was)
+            and @respelling().context(done) == merged
+            and @respelling().value(place, was) == kept
+        }
+      }
+    }
+
+    respelled = @value(place, value)
+    if values.get_or_insert(@context(context), respelled) != respelled { return true }
+  }
+
+  false
 }
 
 pub fn Correction.answers(self, form: Form, place: Place, answers: [Answer]) -> List<Answer> {
   claim @respelling().turns(place, answers, result)
+  claim @respelling().confuses(place, answers) or @respelling().keeps(place, answers, result)
 
   respelled = answers.map(answer => Answer {
     value: @value(place, answer.value),
     context: @context(answer.context),
   })
 
+  prove every context: Context {
+    if not @respelling().confuses(place, answers) and recalled(answers, context) is some(value) {
+      recalled(respelled, @respelling().context(context)) == @respelling().value(place, value)
+    }
+  } by {
+    recalls_respelled(@respelling(), place, answers, respelled, context)
+  }
+
   if respelled.size > 1 { @merged(form, answers, respelled) } else { respelled }
 }
 
-// If a place was answered under both spellings, two answers can end up with one context. The one
-// that prevails keeps its position, and the other goes right behind it, where it's superseded but
-// not erased. Equal ones become one.
+// The values that a correction leaves with one context, and where they go among the place's
+// answers.
+type Group { position: Size, values: List<Value> = [] }
+
+// If a place was answered under both spellings, its two equal answers become one, at the position
+// of the one that prevails. Any that were superseded stay right behind it.
 fn Correction.merged(self, form: Form, answers: [Answer], respelled: [Answer]) -> List<Answer> {
   claim every answer: Answer { result.has(answer) == respelled.has(answer) }
+  claim every context: Context { recalled(result, context) == recalled(respelled, context) }
 
-  // This has the position of the answer that prevails in each context.
-  var leaders = Map<Context, Size>()
-  for at, answer in answers {
-    edit leader = leaders.get_or_insert(respelled[at].context, at)
-    if answer.context != answers[leader].context and @prevails(form, answer.context) { leader = at }
+  var groups = Map<Context, Group>()
+  for at, answer in respelled {
+    invariant are_grouped(groups, respelled[..at])
+
+    edit group = groups.get_or_insert(answer.context, Group { position: at })
+    group.values.push_unique(answer.value)
+    was = answers[at].context
+    if was != answers[group.position].context and @prevails(form, was) { group.position = at }
   }
 
-  var ranked = List.filled_by(respelled.size, at => {
-    leader = leaders.get(respelled[at].context) else panic("each context has a leader")
-    ((leader, at != leader), respelled[at])
-  })
+  var merged = List<Answer>()
+  for at, answer in respelled {
+    invariant every other: Answer {
+      merged.has(other) == (respelled.has(other) and is_before(groups, other.context, at))
+    }
 
-  ranked.sort_by(((rank, _)) => rank)
-  Set.of(ranked.map(((_, answer)) => answer)).keys()
+    invariant every context: Context {
+      recalled(merged, context)
+        == if is_before(groups, context, at) { recalled(respelled, context) } else { none }
+    }
+
+    group = groups.get(answer.context) else panic("each context has a group")
+    if group.position != at { continue }
+    merged.append(group.values.map(value => Answer { value, context: answer.context }))
+  }
+
+  merged
 }
 
 // Of two contexts that differ only in the spelling, the old one prevails if the corrected place had
-// the old text in those circumstances. So whichever answer would have stood there still does.
+// the old text in those circumstances. Its position decides a tie between offers.
 fn Correction.prevails(self, form: Form, context: Context) -> Bool {
   own = @spellings.get(context_within(form, @place, context))
   had_old_text = own is some(value) and @is_misspelled(@place, value)
@@ -116,6 +187,29 @@ fn lookups_from(form: Form, place: Place) -> List<Lookup> {
 
 // The rest is only for claims.
 
+// The value that's stored under a context. Any after the first is superseded.
+pub spec fn recalled(answers: [Answer], context: Context) -> Value? {
+  answers.first_where(answer => answer.context == context)?.value
+}
+
+// Whether each context's group has just its values, and starts with the one that's recalled.
+spec fn are_grouped(groups: Map<Context, Group>, answers: [Answer]) -> Bool {
+  (every answer: Answer {
+    answers.has(answer)
+      == (groups.get(answer.context) is some(group) and group.values.has(answer.value))
+  })
+    and every context: Context {
+      if groups.get(context) is some(group) {
+        answers.get(group.position)?.context == context
+          and group.values.first() == recalled(answers, context)
+      }
+    }
+}
+
+spec fn is_before(groups: Map<Context, Group>, context: Context, at: Int) -> Bool {
+  groups.get(context) is some(group) and group.position < at
+}
+
 // What a correction is meant to do.
 pub data Respelling { place: Place, old_text: Text, new_text: Text }
 
@@ -131,6 +225,49 @@ pub spec fn Respelling.turns(self, place: Place, before: [Answer], after: [Answe
     and every answer in after {
       any was in before { @turns_one(place, was, answer) }
     }
+}
+
+// Whether two of a place's contexts become one, though they have different answers.
+pub spec fn Respelling.confuses(self, place: Place, answers: [Answer]) -> Bool {
+  any one: Context {
+    any other: Context {
+      @context(one) == @context(other)
+        and recalled(answers, one) is some(value)
+        and recalled(answers, other) is some(rival)
+        and @value(place, value) != @value(place, rival)
+    }
+  }
+}
+
+// Whether each context's answer is still the one for that context, once both are respelled.
+pub spec fn Respelling.keeps(self, place: Place, before: [Answer], after: [Answer]) -> Bool {
+  every context: Context {
+    if recalled(before, context) is some(value) {
+      recalled(after, @context(context)) == @value(place, value)
+    }
+  }
+}
+
+// The first answer to have a respelled context was also the first to have its old one.
+proof fn recalls_respelled(
+  respelling: Respelling,
+  place: Place,
+  before: [Answer],
+  after: [Answer],
+  context: Context,
+) {
+  require after.size == before.size and every at, was in before {
+    after[at].context == respelling.context(was.context)
+      and after[at].value == respelling.value(place, was.value)
+  }
+
+  claim if not respelling.confuses(place, before) and recalled(before, context) is some(value) {
+    recalled(after, respelling.context(context)) == respelling.value(place, value)
+  }
+
+  if after.find_where(answer => answer.context == respelling.context(context)) is some(first) {
+    prove recalled(before, before[first].context) == before[first].value
+  }
 }
 
 spec fn Respelling.turns_one(self, place: Place, before: Answer, after: Answer) -> Bool {

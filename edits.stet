@@ -23,7 +23,7 @@ internal spec fn Edit.named(self) -> Place {
   }
 }
 
-// Each case has the place that the edit named.
+// Each case has the place that the edit named, but `answers_clash` has that of the two answers.
 pub type EditRefusal =
   | no_such_section(Place)
   | driver_does_not_stand(Place)
@@ -37,6 +37,7 @@ pub type EditRefusal =
   | name_in_use(Place)
   | not_free_text(Place)
   | no_standing_answer(Place)
+  | answers_clash(Place)
 
 // This leaves out the refused names and texts, which may be private.
 EditRefusal is Shown {
@@ -54,6 +55,7 @@ EditRefusal is Shown {
       :rounds_on_hold(place) => "the section of {place} has rounds on hold, which come first"
       :name_in_use(place) => "something that's stored for {place} already has that name"
       :not_free_text(place) => "{place} isn't a free-text question of this form"
+      :answers_clash(place) => "{place} has different answers under the two spellings"
     }
   }
 }
@@ -208,6 +210,7 @@ fn correct(form: Form, before: Snapshot, place: Place, new_text: Str) -> Outcome
   :text(old_text) = standing else panic("a standing answer fits its question")
 
   correction = Correction(before.memory, place, old_text, new_text)
+  if before.memory.first_clash(correction) is some(other) { fail :answers_clash(other) }
   memory = if new_text == old_text {
     before.memory
   } else {

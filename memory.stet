@@ -1,7 +1,7 @@
 // Keeps each answer with the context that it was given in, and decides what it's worth in another.
 
 import json { Json }
-import ./corrections { Correction, Respelling }
+import ./corrections { Correction, Respelling, recalled }
 import ./form { Form }
 import ./sections { Move, Section }
 import ./values { Fact, Kind, Place, Value, removed_prefix }
@@ -28,8 +28,8 @@ pub fn Status.value(self) -> Value? {
 pub data RemovedRound { driver: Place, number: Int, name: Text } where number >= 1
 
 // A place has one answer for each context that it has been answered in, and right behind it any
-// that it superseded when a correction gave them the same context. Nothing here records the route
-// or the time of a change, which is why changing an answer back leaves no trace.
+// that it superseded, which only an earlier release's correction could do. Nothing here records the
+// route or the time of a change, which is why changing an answer back leaves no trace.
 pub type Memory {
   answers: Map<Place, List<Answer>>,
   removed: List<RemovedRound> = [],  // The most recent is last.
@@ -61,6 +61,7 @@ internal fn Memory.at(self, place: Place) -> [Answer] {
 
 // Returns the value that was last given at a place in exactly this context.
 internal fn Memory.recall(self, place: Place, context: Context) -> Value? {
+  claim result == recalled(@at(place), context)
   claim (result is not none) == @at(place).any(answer => answer.context == context)
   claim if result is some(value) {
     @at(place).any(answer => answer.context == context and answer.value == value)
@@ -140,15 +141,43 @@ internal spec fn have_same_values(one: [Answer], other: [Answer]) -> Bool {
   one.size == other.size and every at, answer in one { answer.value == other[at].value }
 }
 
+// Returns a place where a correction would leave two different answers with one context.
+internal fn Memory.first_clash(self, correction: Correction) -> Place? {
+  claim if result is some(place) { correction.respelling().confuses(place, @at(place)) }
+  claim (result is not none) == @has_clash(correction.respelling())
+
+  for place, answers in @answers {
+    if correction.clashes(place, answers) { return place }
+  }
+
+  none
+}
+
 // Returns the same places, in the same order, with their answers as a correction leaves them.
 internal fn Memory.corrected(self, form: Form, correction: Correction) -> Memory {
   claim every place: Place {
     correction.respelling().turns(place, @at(place), result.at(place))
   }
 
+  claim @has_clash(correction.respelling()) or result.recalls_all_of(self, correction.respelling())
+
   var corrected = Map<Place, List<Answer>>()
-  for place, answers in @answers { corrected[place] = correction.answers(form, place, answers) }
+  for place, answers in @answers {
+    invariant every done: Place {
+      if corrected.get(done) is some(after) {
+        correction.respelling().confuses(done, @at(done))
+          or correction.respelling().keeps(done, @at(done), after)
+      }
+    }
+
+    corrected[place] = correction.answers(form, place, answers)
+  }
+
   Memory { answers: corrected, removed: @removed }
+}
+
+internal spec fn Memory.has_clash(self, respelling: Respelling) -> Bool {
+  any place: Place { respelling.confuses(place, @at(place)) }
 }
 
 // Whether all that the earlier memory recalls is recalled here too, once it's respelled.

@@ -305,12 +305,19 @@ pub fn Interview.apply(edit self, change: Edit) fails EditRefusal {
       }
   }
 
-  // Any free text that stands can be corrected, and nothing else.
-  claim if change is :correct(place, _) {
+  // Any free text that stands can be corrected, unless two answers would clash, and nothing else.
+  claim if change is :correct(place, new_text) {
     succeeds
       == ((old self).stop(place) is some(stop)
         and stop.question.kind == :text
-        and stop.status is :stands(_))
+        and stop.status is :stands(:text(old_text))
+        and not (old @memory).has_clash(Respelling { place, old_text, new_text }))
+  }
+
+  // The refusal for a clash names a place that has one.
+  claim if change is :correct(place, new_text) and fails EditRefusal.answers_clash(other) {
+    @value(place) is some(:text(old_text))
+      and Respelling { place, old_text, new_text }.confuses(other, @stored(other))
   }
 
   // A correction respells just that place's old text, and neither loses nor invents an answer.

@@ -65,7 +65,7 @@ fn times(style: Style, size: Size) -> Map<Text, Duration> {
   best
 }
 
-// Two places have answers from many years, and in each year the pay has one for each spelling.
+// Two places have answers from many years, and each year has the same pay under each spelling.
 fn times_with_both_spellings(years: Size) -> Map<Text, Duration> {
   job = Form([
     ask("year", "", :number(1, years)),
@@ -79,7 +79,7 @@ fn times_with_both_spellings(years: Size) -> Map<Text, Duration> {
     employers.push(answer(:text("Ldt"), [year]))
     for spelling in ["Ltd", "Ldt"] {
       employer = Fact { place: at("employer"), value: :text(spelling) }
-      pays.push(answer(:text("from {spelling}"), [employer, copy year]))
+      pays.push(answer(:text("pay of {number}"), [employer, copy year]))
     }
   }
 

@@ -2,7 +2,7 @@
 
 import json
 import ../retrace { Edit, Form, Interview, Preview, Step, Value, ask, at }
-import ./helpers { expect_same, numbers, outline, reply, say, submitted, texts }
+import ./helpers { expect_refused, expect_same, numbers, outline, reply, say, submitted, texts }
 
 const mend_employer = Edit.correct(at("employer"), "Acme Ltd")
 
@@ -29,6 +29,13 @@ fn job(is_right_first: Bool = true, other_pay: Int = 200) -> Interview {
   interview
 }
 
+// An earlier release would correct that job's spelling, and save this. The pay 100 supersedes the
+// other.
+fn superseded_job(other_pay: Int = 200) -> Interview {
+  saved = json.encode(job(is_right_first: false, other_pay).memory).replace("Ldt", "Ltd")
+  Interview.resume(job_form(), json.decode(saved))
+}
+
 fn values_at(interview: Interview, id: Str) -> List<Value> {
   interview.stored(at(id)).map(answer => answer.value)
 }
@@ -48,7 +55,7 @@ test "a correction is refused until the answers under both spellings are equal" 
   reply(edit interview, texts(["Acme"]) + numbers([100, 5]))
   say(edit interview, [("employer", "Acne")])
   reply(edit interview, numbers([100, 7]))
-  expect interview.apply(mend_acne) fails _
+  expect_refused(interview, mend_acne, :answers_clash(at("bonus")))
 
   interview.answer(at("bonus"), :number(5))
   interview.apply(mend_acne)
@@ -67,47 +74,79 @@ test "a correction is refused if it would bury a dormant answer" {
   reply(edit interview, [:text("Acme"), :yes_no(true), :text("Gold")])
   say(edit interview, [("employer", "Acne"), ("scheme", "Silver")])
   interview.answer(at("pension"), :yes_no(false))
-  expect interview.apply(mend_acne) fails _
+  expect_refused(interview, mend_acne, :answers_clash(at("scheme")))
 
   say(edit interview, [("employer", "Acme")])
   interview.answer(at("pension"), :yes_no(true))
   expect interview.value(at("scheme")) == :text("Gold")
 }
 
-test "what stood before a correction still stands, and the answer that it supersedes is kept" {
-  var interview = job(each(true, false))
-  expect interview.preview_edit(mend_employer) == Preview { next: none, is_route_known: true }
-  interview.apply(mend_employer)
-  interview = Interview.resume(job_form(), json.decode(json.encode(interview.memory)))
-  expect submitted(interview) == "year=2025 employer=Acme Ltd pay=100 bonus=5"
-  expect values_at(interview, "pay") == numbers([100, 200])
-  expect not json.encode(interview.memory).contains("Acme Ldt")
+test "a correction is refused if it would bury an answer of a removed round" {
+  var interview = Interview(Form([
+    ask("employer", "", :text),
+    ask("roles", "", :number(0, 9)),
+    :times("roles", [ask("role", "", :text, depends_on: ["employer"])]),
+  ]))
+
+  reply(edit interview, [:text("Acme"), :number(1), :text("cook")])
+  say(edit interview, [("employer", "Acne")])
+  reply(edit interview, texts(["chef"]))
+  interview.apply(:remove(at("roles"), 1))
+  expect_refused(interview, mend_acne, :answers_clash(at("role", ["removed #1"])))
 }
 
-test "two answers that a correction makes equal become one" {
-  var interview = job(each(true, false), other_pay: 100)
+test "a correction is refused whichever spelling was answered first" {
+  expect_refused(job(each(true, false)), mend_employer, :answers_clash(at("pay")))
+}
+
+test "a save with a superseded answer loads, and can be corrected again" {
+  saved = """
+    \{"answers":[
+      [\{"question":"employer","rounds":[]},[\{"value":\{"text":"Acme"},"context":[]}]],
+      [\{"question":"pay","rounds":[]},[
+        \{"value":\{"number":200},
+          "context":[\{"place":\{"question":"employer","rounds":[]},"value":\{"text":"Acme"}}]},
+        \{"value":\{"number":100},
+          "context":[\{"place":\{"question":"employer","rounds":[]},"value":\{"text":"Acme"}}]}]]],
+      "removed":[]}
+    """
+
+  form = Form([ask("employer", "", :text), ask("pay", "", :number(0, 999), ["employer"])])
+  var interview = Interview.resume(form, json.decode(saved))
+  expect submitted(interview) == "employer=Acme pay=200"
+  expect values_at(interview, "pay") == numbers([200, 100])
+
+  expect interview.preview_edit(mend_employer) == Preview { next: none, is_route_known: true }
   interview.apply(mend_employer)
-  expect values_at(interview, "pay") == numbers([100])
-  expect values_at(interview, "bonus") == numbers([5, 7])
+  expect submitted(interview) == "employer=Acme Ltd pay=200"
+  expect values_at(interview, "pay") == numbers([200, 100])
+}
+
+test "a superseded answer doesn't clash with one under the other spelling" {
+  var interview = superseded_job()
+  say(edit interview, [("employer", "Acme")])
+  reply(edit interview, numbers([100, 5]))
+  (typed, corrected) = each(("Acme", "Acme Ltd"), ("Acme Ltd", "Acme"))
+  say(edit interview, [("employer", typed)])
+  interview.apply(:correct(at("employer"), corrected))
+  expect submitted(interview) == "year=2025 employer={corrected} pay=100 bonus=5"
+  expect values_at(interview, "pay") == numbers([100, 200])
 }
 
 test "a superseded answer isn't offered in place of the one that prevailed" {
-  var interview = job(each(true, false))
-  interview.apply(mend_employer)
+  var interview = superseded_job()
   say(edit interview, [("year", "2026")])
   expect outline(interview) == "year=2026 employer=Acme Ltd pay~100 bonus…"
 }
 
 test "a superseded answer needs confirming, even if the one that prevailed no longer fits" {
-  var interview = job(other_pay: 50)
-  interview.apply(mend_employer)
+  interview = superseded_job(other_pay: 50)
   expect outline(Interview.resume(job_form(most_pay: 99), interview.memory))
     == "year=2025 employer=Acme Ltd pay~50 bonus…"
 }
 
 test "an answer that has superseded another can be changed and changed back" {
-  var interview = job()
-  interview.apply(mend_employer)
+  var interview = superseded_job()
   before = interview
   interview.answer(at("pay"), :number(200))
   expect submitted(interview) == "year=2025 employer=Acme Ltd pay=200 bonus=7"
@@ -130,7 +169,8 @@ test "answers that were only given under the new spelling stand again" {
   expect submitted(interview) == "year=2025 employer=Acme Ltd pay=200 bonus=7"
 }
 
-test "in other circumstances, the answer that would have stood there still does" {
+// Of two equally near answers, the later is offered. So it matters which of two equal ones is kept.
+test "of two equal answers, the one that would have stood in those circumstances keeps its turn" {
   var interview = Interview(Form([
     ask("country", "", :one_of(["France", "US"])),
     ask("city", "", :text, depends_on: ["country"]),
@@ -138,12 +178,13 @@ test "in other circumstances, the answer that would have stood there still does"
   ]))
 
   reply(edit interview, texts(["France", "Pariss", "Rue Cler"]))
-  say(edit interview, [("city", "Paris"), ("street", "Rue Amelie")])
-  (city, street) = each(("Pariss", "Rue Cler"), ("Paris", "Rue Amelie"), ("Lyon", "Rue Amelie"))
+  say(edit interview, [("city", "Lyon"), ("street", "Rue Amelie")])
+  say(edit interview, [("city", "Paris"), ("street", "Rue Cler")])
+  (city, offer) = each(("Pariss", "Rue Amelie"), ("Paris", "Rue Cler"), ("Lyon", "Rue Cler"))
   say(edit interview, [("city", city), ("country", "US"), ("city", "Pariss")])
   interview.apply(:correct(at("city"), "Paris"))
-  say(edit interview, [("country", "France"), ("city", "Paris")])
-  expect submitted(interview) == "country=France city=Paris street={street}"
+  say(edit interview, [("country", "France"), ("city", "Nice")])
+  expect outline(interview) == "country=France city=Nice street~{offer}"
 }
 
 test "a text's circumstances leave out other rounds, and what a skipped question depends on" {
@@ -162,8 +203,11 @@ test "a text's circumstances leave out other rounds, and what a skipped question
 
   reply(edit interview, [:text("2025"), :number(2), :yes_no(true), :text("B2"), :text("Reno")])
   reply(edit interview, [:yes_no(false), :text("Paris"), :text("low")])
-  interview.answer(at("city", ["2"]), :text("Pariss"))
-  say(edit interview, [("fare", "high")])
+  for (city, fare) in [("Nice", "high"), ("Pariss", "low")] {
+    interview.answer(at("city", ["2"]), :text(city))
+    say(edit interview, [("fare", fare)])
+  }
+
   interview.apply(:correct(at("city", ["2"]), "Paris"))
-  expect interview.value(at("fare")) == :text("high")
+  expect values_at(interview, "fare") == texts(["high", "low"])
 }

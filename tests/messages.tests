@@ -28,6 +28,7 @@ test "the refusal of an edit names its section" {
     :name_in_use(place),
     :not_free_text(place),
     :no_standing_answer(place),
+    :answers_clash(place),
   )
 
   expect "{refusal}".contains("litter[Rex]")

@@ -1,13 +1,13 @@
 // Compares interviews on random forms with a slow model. The model logs every answer, and walks the
 // steps as they were written, searching plain lists. It calls nothing of the package's.
 
-import json
+import json { Json }
 import random { Rng }
 import ../retrace {
-  Answer, Condition, Edit, Fact, Fate, Form, Interview, Kind, Place, Preview, Question, Step, Stop,
-  Value,
+  Answer, Condition, Edit, Fact, Fate, Form, Interview, Kind, Memory, Place, Preview, Question,
+  Step, Stop, Value,
 }
-import ./helpers { expect_same }
+import ./helpers { expect_refused, expect_same }
 import ./random_forms { random_household, random_steps, random_texts, random_value }
 
 data Entry { place: Place, context: Set<Fact>, value: Value, is_superseded: Bool = false }
@@ -566,22 +566,36 @@ fn Respelling.context(self, context: Set<Fact>) -> Set<Fact> {
   Set.of(context.map(fact => @fact(fact)))
 }
 
-// Returns the model after a correction, and its preview, or none if it's refused.
-fn Model.corrected(self, steps: [Step], place: Place, text: Str) -> (Model, Preview)? {
+// Returns the model after a correction, its preview, and the places where it would bring two
+// different answers into one context. It returns none if there's no text to correct.
+fn Model.corrected(self, steps: [Step], place: Place, text: Str) -> (Model, Preview, List<Place>)? {
   standing = try @visit_at(place)
   if standing.kind != :text or standing.value is none { return none }
   mend = Respelling { wrong: fact_of(standing), right: Fact { place, value: :text(text) } }
-  var log = @log
-  if mend.wrong != mend.right {
-    log = Set.of(@log.map(entry => entry.place)).keys().flat_map(each => @respelled(mend, each))
+  places = Set.of(@log.map(entry => entry.place)).keys()
+  log = if mend.wrong == mend.right {
+    @log
+  } else {
+    places.flat_map(each => @respelled(mend, each))
   }
 
   after = replayed(steps, log, @removals)
   visits = @visits.map(visit => Visit { ..visit, context: visit.context.map(c => mend.context(c)) })
-  (after, expected_preview(Model { visits }, @fates(), after, [place]))
+  preview = expected_preview(Model { visits }, @fates(), after, [place])
+  (after, preview, places.filter(each => @clashes(mend, each)))
 }
 
-// Returns what's stored at a place after a correction.
+fn Model.clashes(self, mend: Respelling, place: Place) -> Bool {
+  entries = @stored(place).filter(entry => not entry.is_superseded)
+  entries.any(one => entries.any(other => {
+    mend.context(one.context) == mend.context(other.context)
+      and mend.fact(Fact { place, value: one.value })
+        != mend.fact(Fact { place, value: other.value })
+  }))
+}
+
+// Returns what's stored at a place after a correction. Where answers clash, it's what an earlier
+// release stored.
 fn Model.respelled(self, mend: Respelling, place: Place) -> List<Entry> {
   stored = @stored(place)
   var entries = List<Entry>()
@@ -732,18 +746,40 @@ fn try_correction(edit rng: Rng, steps: [Step], edit interview: Interview, edit 
   places = model.fates().keys()
   place = places[rng.below(places.size)]
   text = ["x", "y", "x", "y", "z"][rng.below(5)]
-  (after, preview) = model.corrected(steps, place, text) else {
+  (after, preview, clashes) = model.corrected(steps, place, text) else {
     before = interview
     expect interview.preview_edit(:correct(place, text)) fails _
     expect interview.apply(:correct(place, text)) fails _
     return expect_same(interview, before)
   }
 
-  expect interview.preview_edit(:correct(place, text)) == preview
-  interview.apply(:correct(place, text))
+  if clashes.first() is some(first) {
+    expect_refused(interview, :correct(place, text), :answers_clash(first))
+
+    // Carrying on from an earlier release's save puts superseded answers to the test.
+    if rng.below(2) == 0 { return }
+    interview = Interview.resume(Form(steps), with_answers_of(after, interview.memory))
+  } else {
+    expect interview.preview_edit(:correct(place, text)) == preview
+    interview.apply(:correct(place, text))
+  }
+
   expect interview.value(place) == :text(text)
   expect_agreement(interview, after)
   model = after
+}
+
+data Saved is Json { answers: Map<Place, List<Answer>>, removed: json.RawJson }
+
+fn with_answers_of(model: Model, memory: Memory) -> Memory {
+  var saved = json.decode<Saved>(json.encode(memory))
+  for place in saved.answers.keys() {
+    saved.answers[place] = model.stored(place).map(entry => {
+      Answer { value: entry.value, context: entry.context.keys().sorted_by(fact => fact.place) }
+    })
+  }
+
+  json.decode(json.encode(saved))
 }
 
 fn reloaded(steps: [Step], interview: Interview) -> Interview {

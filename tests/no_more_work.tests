@@ -51,9 +51,15 @@ test "unless a condition looks, all that would stand without a correction stands
 
   mended = copy rng.choice(candidates)?.place else return
   old_value = twin.value(mended)
-  new_text = if old_value == :text("x") { "y" } else { "x" }
+  var new_text = if old_value == :text("x") { "y" } else { "x" }
   var interview = copy twin
-  interview.apply(:correct(mended, new_text))
+
+  // The other spelling may have different answers. A third has none.
+  interview.apply(:correct(mended, new_text)) catch :answers_clash(_) {
+    new_text = "w"
+    interview.apply(:correct(mended, new_text))
+  }
+
   for place, _ in twin.fates() {
     expect place == mended or values_at(interview, place) == values_at(twin, place)
   }
