@@ -1,7 +1,7 @@
 // Putting a round back into an "add another" section mustn't cost anyone their place.
 
 import random
-import ../retrace { Form, Interview, ask, at }
+import ../retrace { Condition, Form, Interview, ask, at }
 import ./helpers { expect_refused, outline, reply, submitted }
 
 const more = at("more")
@@ -72,4 +72,22 @@ test "whoever was never removed is there in every year, once the offers are conf
       expect never_removed.all(name => values.has(:text(name)))
     }
   }
+}
+
+const add = at("add")
+const is_adding = Condition.equals("add", :yes_no(true))
+
+test "someone can't be put back with a no that would leave them out" {
+  var interview = Interview(Form([
+    :while_yes("add", [ask("add", "", :yes_no), :when(is_adding, [ask("name", "", :text)])]),
+  ]))
+
+  reply(edit interview, [:yes_no(true), :text("Ann"), :yes_no(true), :text("Bob"), :yes_no(false)])
+  interview.apply(:remove(add, 2))
+  interview.answer(at("add", ["1"]), :yes_no(false))
+  expect interview.apply(:put_back(add)) fails _
+
+  interview.answer(at("add", ["1"]), :yes_no(true))
+  interview.apply(:put_back(add))
+  expect submitted(interview) == "add[1]=yes name[1]=Ann add[2]=yes name[2]=Bob add[3]=no"
 }
