@@ -1,7 +1,7 @@
 // Putting a round back into an "add another" section mustn't cost anyone their place.
 
 import random
-import ../retrace { Condition, Form, Interview, ask, at }
+import ../retrace { Condition, Form, Interview, Step, Stop, Value, ask, at }
 import ./helpers { expect_refused, outline, reply, submitted }
 
 const more = at("more")
@@ -90,4 +90,50 @@ test "someone can't be put back with a no that would leave them out" {
   interview.answer(at("add", ["1"]), :yes_no(true))
   interview.apply(:put_back(add))
   expect submitted(interview) == "add[1]=yes name[1]=Ann add[2]=yes name[2]=Bob add[3]=no"
+}
+
+// The yes/no comes first or in the middle, and a yes leads to a name, to an inner section or both.
+fn asking_early(has_note: Bool, has_name: Bool) -> Form {
+  toys = Step.while_yes("again", [ask("toy", "", :text), ask("again", "", :yes_no)])
+  var body: List<Step> = [ask("add", "", :yes_no), :when(is_adding, [toys])]
+  if has_name { body.push(:when(is_adding, [ask("name", "", :text)])) }
+  if has_note { body.insert(0, ask("note", "", :text)) }
+  Form([:while_yes("add", body)])
+}
+
+fn standing_texts(stops: [Stop]) -> List<Value> {
+  stops.filter_map(stop => stop.status.value()).filter(value => value is :text(_))
+}
+
+test "whoever is put back returns with all that stood when they were removed" (
+  seed: u32,
+  has_note: Bool,
+  has_name: Bool,
+) {
+  set_time_limit(120s)
+  var rng = random.new(seed), interview = Interview(asking_early(has_note, has_name))
+  var removed = List<List<Value>>()
+  for turn in 0..60 {
+    match rng.below(8) {
+      0 => {
+        number = 1 + rng.below(3)
+        own = standing_texts(interview.stops().filter(stop => stop.place.rounds[0] == "{number}"))
+        interview.apply(:remove(add, number)) catch _ { continue }
+        removed.push(own)
+      }
+      1 => {
+        interview.apply(:put_back(add)) catch _ { continue }
+        own = removed.pop() else panic("someone was removed")
+        expect own.all(text => standing_texts(interview.stops()).has(text))
+      }
+      else => {
+        stop = interview.stops()[rng.below(interview.stops().size)]
+        is_text = stop.question.kind == :text
+        interview.answer(
+          stop.place,
+          if is_text { :text("{turn}") } else { :yes_no(rng.below(3) > 0) },
+        )
+      }
+    }
+  }
 }
