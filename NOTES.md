@@ -47,6 +47,7 @@ The rest:
 - A removed round is named "removed #1", or by the next such name that nothing stored uses. Its answers are dormant, and never on hold.
 - A list that drives no section can't have an item renamed, and nor can a `many_of`. Renaming an item to its own name is refused, as that name is in use.
 - A returning round displaces every later one, so its own yes/no becomes yes if any of those is on the route or has an answer on hold.
+- Putting back isn't refused for an answer that's dormant with or without the no, for one that the no only puts on hold or leaves to confirm, or if the round already says no.
 - An edit's preview goes by the same rules as an answer's, once the old places have their new names. The preview of a removal lists dormant answers among those that it takes away, but not those that another removal has already taken. The preview of putting back treats the returning answers as dormant ones, so it doesn't list those that stay off the route. It lists the round's own yes/no unless it changes that answer.
 - Under a revised form, an edit leaves a place as it is if the form no longer has its question, or has it inside more or fewer sections. The contexts of the answers there still follow the edit. If a revision moves a question into a section over a list, a removed round's name is taken for an item's, as any other round's is.
 - A correction's preview goes by the same rules as an answer's, once the old contexts are respelled. So it lists an answer that was given under the new spelling, and would stand again, as restored.

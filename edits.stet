@@ -34,6 +34,7 @@ pub type EditRefusal =
   | only_round(Place)
   | cannot_say_yes(Place)
   | rounds_on_hold(Place)
+  | would_go_dormant(Place)
   | name_in_use(Place)
   | not_free_text(Place)
   | no_standing_answer(Place)
@@ -53,6 +54,7 @@ EditRefusal is Shown {
       :only_round(place) => "the section of {place} would have no round left"
       :cannot_say_yes(place) => "{place} can't be answered in the round before the returning one"
       :rounds_on_hold(place) => "the section of {place} has rounds on hold, which come first"
+      :would_go_dormant(place) => "a no to {place} would hide answers of the returning round"
       :name_in_use(place) => "something that's stored for {place} already has that name"
       :not_free_text(place) => "{place} isn't a free-text question of this form"
       :answers_clash(place) => "{place} has different answers under the two spellings"
@@ -185,7 +187,17 @@ fn put_back(form: Form, before: Snapshot, section: Section) -> Outcome fails Edi
   own = outcome.route.stop(section.driver_in("{number}"))?.status.value()
   if own != :yes_no(not displaces) { return outcome }
   own_reply = say(outcome.route, section, number, displaces)
-  retraced(form, move, outcome.memory, own_reply, outcome.answered)
+  replied = retraced(form, move, outcome.memory, own_reply, outcome.answered)
+  if displaces { return replied }
+
+  // The yes/no needn't come last, so a no can take some of its own round off the route.
+  answered = replied.memory.places().filter(place => section.number_at(form, place) == number)
+  dormant_anyway = fates.dormant_among(form, outcome.route, answered)
+  if not dormant_anyway.has_all(fates.dormant_among(form, replied.route, answered)) {
+    fail :would_go_dormant(section.named)
+  }
+
+  replied
 }
 
 fn rename(form: Form, before: Snapshot, list: Place, item: Str, new_name: Str) -> Outcome

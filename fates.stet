@@ -41,6 +41,14 @@ pub fn of(form: Form, memory: Memory, route: Route) -> Map<Place, Fate> {
   fates
 }
 
+// Returns the dormant ones of some places that have answers, without working out every other fate.
+pub fn dormant_among(form: Form, route: Route, places: [Place]) -> Set<Place> {
+  undecided = GapIndex(route.gaps)
+  var dormant = Set.of(places.filter(place => not undecided.covers(form, place)))
+  for stop in route.stops { _ = dormant.swap_remove(stop.place) }
+  dormant
+}
+
 // The fate of a place, or none if it's off the route and has never been answered.
 pub spec fn fate_at(form: Form, memory: Memory, route: Route, place: Place) -> Fate? {
   stop = route.stop(place) else {

@@ -25,6 +25,7 @@ test "the refusal of an edit names its section" {
     :only_round(place),
     :cannot_say_yes(place),
     :rounds_on_hold(place),
+    :would_go_dormant(place),
     :name_in_use(place),
     :not_free_text(place),
     :no_standing_answer(place),

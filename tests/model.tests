@@ -435,7 +435,7 @@ data Plan {
   own: Fact? = none,
 }
 
-// Returns none if the edit is refused.
+// Returns none if the edit is refused outright.
 fn Model.plan(self, change: Edit) -> Plan? {
   match change {
     :remove(section, number) => @plan_removal(section, number)
@@ -528,8 +528,9 @@ fn Model.facts_stored(self) -> List<Fact> {
     })
 }
 
-// Returns the model after an edit, and the edit's preview.
-fn Model.edited(self, steps: [Step], plan: Plan) -> (Model, Preview) {
+// Returns the model after an edit, and the edit's preview, or none if it's refused.
+fn Model.edited(self, steps: [Step], change: Edit) -> (Model, Preview)? {
+  plan = try @plan(change)
   moved =
     Model { ..self, log: @log + plan.replies, removals: plan.removals }.after_shuffle(plan.shuffle)
   var after = replayed(steps, moved.log, moved.removals)
@@ -538,7 +539,20 @@ fn Model.edited(self, steps: [Step], plan: Plan) -> (Model, Preview) {
       and after.visit_at(own.place)?.value is some(value)
       and value != own.value {
     reply = after.answer(own.place, own.value) else panic("it stands")
-    after = replayed(steps, after.log + [reply], after.removals)
+    replied = replayed(steps, after.log + [reply], after.removals)
+    own_round = Shuffle {
+      ..plan.shuffle,
+      names: Map.of_pairs([(copy try own.place.rounds.last(), "own")]),
+    }
+
+    hides_own = after.log.any(entry => {
+      @shuffled(own_round, entry.place) != entry.place
+        and after.fate(entry.place) != :dormant
+        and replied.fate(entry.place) == :dormant
+    })
+
+    if own.value == :yes_no(false) and hides_own { return none }
+    after = replied
     changed.push(own.place)
   }
 
@@ -719,13 +733,12 @@ fn random_edit(edit rng: Rng, model: Model) -> Edit? {
 fn try_edit(edit rng: Rng, steps: [Step], edit interview: Interview, edit model: Model) {
   change = random_edit(edit rng, model) else return
   before = interview
-  plan = model.plan(change) else {
+  (after, preview) = model.edited(steps, change) else {
     expect interview.preview_edit(change) fails _
     expect interview.apply(change) fails _
     return expect_same(interview, before)
   }
 
-  (after, preview) = model.edited(steps, plan)
   expect interview.preview_edit(change) == preview
   interview.apply(change)
   expect_agreement(interview, after)

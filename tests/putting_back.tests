@@ -85,11 +85,30 @@ test "someone can't be put back with a no that would leave them out" {
   reply(edit interview, [:yes_no(true), :text("Ann"), :yes_no(true), :text("Bob"), :yes_no(false)])
   interview.apply(:remove(add, 2))
   interview.answer(at("add", ["1"]), :yes_no(false))
-  expect interview.apply(:put_back(add)) fails _
+  expect_refused(interview, :put_back(add), :would_go_dormant(add))
 
   interview.answer(at("add", ["1"]), :yes_no(true))
   interview.apply(:put_back(add))
   expect submitted(interview) == "add[1]=yes name[1]=Ann add[2]=yes name[2]=Bob add[3]=no"
+}
+
+test "a no may leave out a question that has no answer, or one that's dormant anyway" {
+  var interview = Interview(Form([
+    :while_yes("add", [
+      ask("works", "", :yes_no),
+      :when(:equals("works", :yes_no(true)), [ask("job", "", :text)]),
+      ask("add", "", :yes_no),
+      :when(is_adding, [ask("why", "", :text)]),
+    ]),
+  ]))
+
+  reply(edit interview, [:yes_no(false), :yes_no(true), :text("room"), :yes_no(true), :text("vet")])
+  interview.answer(at("works", ["2"]), :yes_no(false))
+  interview.answer(at("add", ["2"]), :yes_no(true))
+  interview.apply(:remove(add, 2))
+  interview.answer(at("add", ["1"]), :yes_no(false))
+  interview.apply(:put_back(add))
+  expect submitted(interview) == "works[1]=no add[1]=yes why[1]=room works[2]=no add[2]=no"
 }
 
 // The yes/no comes first or in the middle, and a yes leads to a name, to an inner section or both.

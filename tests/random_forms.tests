@@ -120,14 +120,20 @@ fn Maker.block(edit self, depth: Int) -> Step {
     0 => :when(condition, @steps(2, depth))
     1 => :either(condition, @steps(2, depth), @steps(1, depth))
     else => {
-      // The question that drives it comes last, so this stands in for its id.
+      // The question that drives it has no id yet, so this stands in for one.
       @drivers.push("while {@asked.size} {depth}")
-      body = @steps(2, depth)
+      earlier_count = min(@rng.below(4), 2)
+      var body = @steps(earlier_count, depth)
       more = @question(:yes_no)
-      _ = @drivers.pop()
       id = copy @asked[@asked.size - 1].id
-      last = if @rng.below(3) == 0 { Step.when(condition, [more]) } else { more }
-      :while_yes(id, body + [last])
+      body.push(if @rng.below(3) == 0 { :when(condition, [more]) } else { more })
+
+      // If the yes/no doesn't come last, the rest of its round often needs a yes.
+      rest = @steps(2 - earlier_count, depth)
+      is_behind_yes = not rest.is_empty() and @rng.below(3) > 0
+      body.append(if is_behind_yes { [:when(:equals(id, :yes_no(true)), rest)] } else { rest })
+      _ = @drivers.pop()
+      :while_yes(id, body)
     }
   }
 }
