@@ -1,50 +1,64 @@
-// Checks README.md's promise about previews, while every one of many rounds has an undecided
-// branch. The calls are compared with each other, so the speed of the machine doesn't matter.
+// Checks README.md's promise about previews, while each of many rounds has a large block that's
+// undecided. The calls are compared with each other, so the speed of the machine doesn't matter.
 
-import retrace { Edit, Form, Interview, Preview, Step, ask, at }
+import retrace { Condition, Edit, Form, Interview, Place, Preview, Step, Value, ask, at }
 import unix
 
 const people = 100_000
-const branch_size = 100
+const block_size = 100
 const most_times = 5
 
-type Broken { promise: Text }
+// The block in each round. Of `small_branches`, the one that's undecided has many inside it.
+type Shape = branch | small_branches | counted | listed | add_another
 
-Broken is Shown {
-  fn text(self) -> Text { "it isn't true that {@promise}" }
+// The answer that skips the first person's block, and one that enters it.
+data Gate { place: Place, shut: Value, open: Value }
+
+type TooCostly { call: Text }
+
+TooCostly is Shown {
+  fn text(self) -> Text {
+    "{@call} takes over {most_times} times as much as it's compared with"
+  }
 }
 
 fn main() {
-  ids = List.filled_by(branch_size, index => "q{index}")
-  var before = Interview(Form([
-    ask("people", "", :number(0, 1_000_000)),
-    :times("people", [
-      ask("works", "", :yes_no),
-      :when(:equals("works", :yes_no(true)), ids.map(id => ask(id, "", :text))),
-    ]),
-  ]))
+  // The peak never goes down, so the answers come first, and the copies that are timed come last.
+  for shape in Shape.all { _ = started(shape) }
+  check_memory()
+  check_result()
+  for shape in Shape.all { check_times(shape) }
+}
 
-  works = at("works", ["1"])
-  before.answer(at("people"), :number(people))
-  before.answer(works, :yes_no(false))
-  answer_memory = peak_memory()
-
-  to_answer = ids.map(id => at(id, ["1"]))
-  expected = Preview { to_answer, next: to_answer[0], is_route_known: false }
-  if before.preview(works, :yes_no(true)) != expected {
-    fail Broken { promise: "the preview is right" }
+fn check_memory() {
+  for_answers = peak_memory()
+  for shape in Shape.all {
+    interview = started(shape)
+    _ = interview.preview(gate(shape).place, gate(shape).open)
+    _ = interview.fates()
+    Console.print("{shape}: the peak grew from {for_answers} to {peak_memory()} bytes")
+    if peak_memory() > for_answers * most_times { fail TooCostly { call: "{shape}: memory" } }
   }
+}
 
-  _ = before.fates()
-  Console.print("the peak memory grew from {answer_memory} to {peak_memory()} bytes")
-  if peak_memory() > answer_memory * most_times { fail Broken { promise: "memory keeps up" } }
+fn check_result() {
+  to_answer = List.filled_by(block_size, index => at("q{index}", ["1"]))
+  expected = Preview { to_answer, next: to_answer[0], is_route_known: false }
+  preview = started(:branch).preview(at("works", ["1"]), :yes_no(true))
+  if preview != expected {
+    panic("the preview should have just the first person's questions")
+  }
+}
 
-  var best = Map<Text, Duration>()
+fn check_times(shape: Shape) {
+  before = started(shape)
+  Gate { place, open, .. } = gate(shape)
   removal = Edit.remove(at("people"), 1)
-  for _ in 0..5 {
+  var best = Map<Text, Duration>()
+  for _ in 0..3 {
     var answered = copy before, edited = copy before
-    time(edit best, "answer", () => answered.answer(works, :yes_no(true)))
-    time(edit best, "preview", () => { _ = before.preview(works, :yes_no(true)) })
+    time(edit best, "answer", () => answered.answer(place, open))
+    time(edit best, "preview", () => { _ = before.preview(place, open) })
     time(edit best, "fates", () => { _ = before.fates() })
     time(edit best, "apply", () => edited.apply(removal))
     time(edit best, "preview_edit", () => { _ = before.preview_edit(removal) })
@@ -52,9 +66,47 @@ fn main() {
 
   for (call, basis) in [("preview", "answer"), ("fates", "answer"), ("preview_edit", "apply")] {
     taken = best.get(call) else panic("it was timed")
-    allowed = best.get(basis) else panic("it was timed")
-    Console.print("{call} took {taken}, and {basis} {allowed}")
-    if taken > allowed * most_times { fail Broken { promise: "{call} keeps up with {basis}" } }
+    usual = best.get(basis) else panic("it was timed")
+    Console.print("{shape}: {call} took {taken}, and {basis} {usual}")
+    if taken > usual * most_times { fail TooCostly { call: "{shape}: {call}" } }
+  }
+}
+
+// Only the first person has answered.
+fn started(shape: Shape) -> Interview {
+  section = Step.times("people", round(shape))
+  form = Form([ask("people", "", :number(0, 1_000_000)), section], max_rounds: 2_000_000)
+  var interview = Interview(form)
+  interview.answer(at("people"), :number(people))
+  interview.answer(gate(shape).place, gate(shape).shut)
+  interview
+}
+
+fn round(shape: Shape) -> List<Step> {
+  questions = List.filled_by(block_size, index => ask("q{index}", "", :text))
+  works = ask("works", "", :yes_no)
+  is_working = Condition.equals("works", :yes_no(true))
+  match shape {
+    :branch => [works, :when(is_working, questions)]
+    :small_branches => [works, :when(is_working, questions.map(each => :when(is_working, [each])))]
+    :counted => [ask("jobs", "", :number(0, 2)), :times("jobs", questions)]
+    :listed => [ask("jobs", "", :list), :for_each("jobs", questions)]
+    :add_another => [:while_yes("works", [works, :when(is_working, questions)])]
+  }
+}
+
+fn gate(shape: Shape) -> Gate {
+  match shape {
+    :branch | :small_branches => {
+      Gate { place: at("works", ["1"]), shut: :yes_no(false), open: :yes_no(true) }
+    }
+    :counted => Gate { place: at("jobs", ["1"]), shut: :number(0), open: :number(1) }
+    :listed => Gate { place: at("jobs", ["1"]), shut: :items([]), open: :items(["cook"]) }
+    :add_another => Gate {
+      place: at("works", ["1", "1"]),
+      shut: :yes_no(false),
+      open: :yes_no(true),
+    }
   }
 }
 
