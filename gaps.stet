@@ -21,31 +21,46 @@ pub fn Gap.covers(self, form: Form, place: Place) -> Bool {
 }
 
 // A route can have as many gaps as answers, so it would be slow to try every gap on every answer.
-// This lists a gap under each of its positions, in its rounds.
-pub type GapIndex { listed: Map<Spot, List<Gap>> }
+// This lists a gap once, under its block and its rounds. A block may be large and undecided in many
+// rounds, so it's listed under its positions once for all of them.
+pub type GapIndex { listed: Map<Spot, List<Gap>>, spans: Map<Int, List<Span>> }
 
-data Spot { position: Int, rounds: List<Text> }
+// An undecided block, and the number of sections around it.
+data Span { start: Size, end: Size, depth: Size }
+
+data Spot { span: Span, rounds: List<Text> }
+
+fn Gap.span(self) -> Span { Span { start: @start, end: @end, depth: @rounds.size } }
 
 pub fn GapIndex.new(gaps: [Gap]) -> GapIndex {
   claim result.has_just(gaps)
 
-  var index = GapIndex { listed: Map() }
-  for gap in gaps {
-    spec before = index
-    for position in gap.start..gap.end {
-      invariant every spot: Spot {
-        every other: Gap {
-          index.lists(spot, other)
-            == (before.lists(spot, other)
-              or (other == gap and spans(gap, spot) and spot.position < position))
-        }
-      }
+  var listed = Map<Spot, List<Gap>>(), undecided = Set<Span>()
+  for at, gap in gaps {
+    invariant lists_just(listed, gaps[..at])
+    invariant every earlier in gaps[..at] { undecided.has(earlier.span()) }
 
-      index.listed.get_or_insert(Spot { position, rounds: copy gap.rounds }, []).push(gap)
+    listed.get_or_insert(Spot { span: gap.span(), rounds: copy gap.rounds }, []).push(gap)
+    undecided.add(gap.span())
+  }
+
+  GapIndex { listed, spans: by_position(undecided.into_list()) }
+}
+
+fn by_position(spans: [Span]) -> Map<Int, List<Span>> {
+  claim every span in spans { is_listed_up_to(result, span, span.end) }
+
+  var around = Map<Int, List<Span>>()
+  for at, span in spans {
+    for position in span.start + 1..span.end {
+      invariant every earlier in spans[..at] { is_listed_up_to(around, earlier, earlier.end) }
+      invariant is_listed_up_to(around, span, position)
+
+      around.get_or_insert(position, []).push(span)
     }
   }
 
-  index
+  around
 }
 
 pub fn GapIndex.covers(self, form: Form, place: Place) -> Bool {
@@ -54,8 +69,9 @@ pub fn GapIndex.covers(self, form: Form, place: Place) -> Bool {
   }
 
   position = form.find(place.question) else return false
-  for depth in 0..place.rounds.size + 1 {
-    nearby = @listed.get(Spot { position, rounds: copy place.rounds[..depth] }) else continue
+  for span in @spans.get(position) else return false {
+    nearby =
+      @listed.get(Spot { span, rounds: copy place.rounds.first_items(span.depth) }) else continue
     if nearby.any(gap => gap.covers(form, place)) { return true }
   }
 
@@ -65,15 +81,18 @@ pub fn GapIndex.covers(self, form: Form, place: Place) -> Bool {
 // The rest is only for claims.
 
 pub spec fn GapIndex.has_just(self, gaps: [Gap]) -> Bool {
+  lists_just(@listed, gaps) and every gap in gaps { is_listed_up_to(@spans, gap.span(), gap.end) }
+}
+
+spec fn lists_just(listed: Map<Spot, List<Gap>>, gaps: [Gap]) -> Bool {
   every spot: Spot {
-    every gap: Gap { @lists(spot, gap) == (gaps.has(gap) and spans(gap, spot)) }
+    every gap: Gap {
+      (listed.get(spot) is some(nearby) and nearby.has(gap))
+        == (gaps.has(gap) and spot.span == gap.span() and spot.rounds == gap.rounds)
+    }
   }
 }
 
-spec fn GapIndex.lists(self, spot: Spot, gap: Gap) -> Bool {
-  @listed.get(spot) is some(gaps) and gaps.has(gap)
-}
-
-spec fn spans(gap: Gap, spot: Spot) -> Bool {
-  gap.start <= spot.position < gap.end and spot.rounds == gap.rounds
+spec fn is_listed_up_to(spans: Map<Int, List<Span>>, span: Span, end: Int) -> Bool {
+  every position in span.start + 1..end { spans.get(position) is some(around) and around.has(span) }
 }

@@ -55,7 +55,7 @@ fn check_times(shape: Shape) {
   Gate { place, open, .. } = gate(shape)
   removal = Edit.remove(at("people"), 1)
   var best = Map<Text, Duration>()
-  for _ in 0..3 {
+  for _ in 0..5 {
     var answered = copy before, edited = copy before
     time(edit best, "answer", () => answered.answer(place, open))
     time(edit best, "preview", () => { _ = before.preview(place, open) })
