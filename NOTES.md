@@ -1,7 +1,8 @@
 # Notes
 
 ## Open questions about the spec
-None.
+1. Should putting back be refused, or give a yes, where the returning round's own yes/no doesn't stand and has an old no? Remove Cy, the last of three, add Di in her place, change the year that the yes/no depends on, and put Cy back at her old number. Her old no is offered, and confirming it leaves Di dormant, though Di was never removed. It's allowed today, since an edit changes only a yes/no that stands. README.md warns of it.
+2. In a section that asks "Add someone?" before the name, should it be refused to remove the closing round, which says no? The person before it then gets the no, and their answers go dormant. It's allowed today. The preview lists them, and putting back restores them.
 
 ## Rules that must always hold
 1. What I submit has an answer to every question on my current route, and nothing from a branch that I left.
@@ -13,7 +14,7 @@ None.
 7. When I go through the same people again, a question or a branch that refers to the earlier section goes by that person's own answers there, and not by anyone else's.
 8. Sharing rounds makes no difference to a form in which no two sections have the same driver, either in what it does or in its speed.
 9. After I remove, put back or rename someone, every answer still belongs to the person that I gave it for, and nobody's details are erased.
-10. If I remove someone and put them straight back, or rename them and rename them straight back, everything is exactly as it was.
+10. If I remove someone and put them straight back, or rename them and rename them straight back, that always succeeds, and everything is exactly as it was.
 11. Unless a condition sees the difference, correcting a spelling never leaves me with more to answer or confirm.
 12. If replies and edits are checked as README.md says, none lands on a person or an answer other than the one that I was shown.
 13. After a correction, every answer still counts when its circumstances, as respelled, return.
