@@ -21,12 +21,7 @@ fn by_context(answers: [Answer]) -> Map<Context, Value> {
   claim every context: Context { result.get(context) == recalled(answers, context) }
 
   var values = Map<Context, Value>()
-  for at, answer in answers {
-    invariant every context: Context { values.get(context) == recalled(answers[..at], context) }
-
-    _ = values.get_or_insert(answer.context, answer.value)
-  }
-
+  for answer in answers { _ = values.get_or_insert(answer.context, answer.value) }
   values
 }
 
