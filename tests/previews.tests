@@ -69,3 +69,14 @@ test "a preview lists an old answer that would come back on the route and have t
     is_route_known: true,
   }
 }
+
+test "the route isn't known while a branch is undecided, even one that has no steps" {
+  var interview =
+    Interview(Form([ask("pets", "", :yes_no), :when(:equals("pets", :yes_no(true)), [])]))
+
+  expect not interview.is_route_known()
+  expect interview.preview(at("pets"), :yes_no(true))
+    == Preview { next: none, is_route_known: true }
+  interview.answer(at("pets"), :yes_no(true))
+  expect interview.is_route_known()
+}

@@ -99,6 +99,20 @@ test "a stamp is short, spells out no answer, and is only good for its own place
   expect interview.stamp(at("bonus")) != interview.stamp(at("tips"))
 }
 
+test "a screen that an earlier release sent is still current" {
+  var interview = Interview(Form([
+    ask("employer", "", :text),
+    ask("pay", "", :number(0, 9_999), depends_on: ["employer"]),
+  ]))
+
+  reply(edit interview, [:text("Acme"), :number(100)])
+  expect interview.stamp(at("pay"))
+    == "d41a9569c106c9d47d15dd4924103dbb17a8bf33eb0a91cc074e6a4e44dbe316"
+  say(edit interview, [("employer", "Globex")])
+  expect interview.stamp(at("pay"))
+    == "213378b72c34df2c28a499f5f853e200aaaa576672f6e84cf297439f17c7b7b0"
+}
+
 // What a screen sends back.
 type Message = answer(Place, Value) | confirm(Place) | apply(Edit)
 
