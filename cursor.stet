@@ -15,14 +15,14 @@ pub type Cursor {
   pub readonly slot: Slot? = none,  // This is none at the end of the route.
   pub readonly gaps: List<Gap> = [],
   position: Size = 0,
-  sections: List<Section> = [],  // The repeated sections around the position, outermost first.
-  rounds: List<Text> = [],       // The current round of each.
+  sections: List<OpenSection> = [],  // The repeated sections around the position, outermost first.
+  rounds: List<Text> = [],           // The current round of each.
   settled: List<Settled> = [],
   found: Map<Lookup, Found> = Map(),
 }
 
-// `start` is the position of the section's block.
-type Section { start: Size, end: Size, plan: Plan, rounds_begun: Size = 0 }
+// A repeated section that the cursor is inside. `start` is the position of its block.
+type OpenSection { start: Size, end: Size, plan: Plan, rounds_begun: Size = 0 }
 
 type Plan = named(List<Text>) | while_yes(Text)
 
@@ -164,7 +164,7 @@ fn Cursor.enter(edit self, form: Form, block: Block) {
     :while_yes(id) => :while_yes(id)
   }
 
-  @begin_round(Section { start: @position, end: block.end, plan })
+  @begin_round(OpenSection { start: @position, end: block.end, plan })
 }
 
 // The choices of a `many_of` are stored sorted, but are gone through as the question lists them.
@@ -179,7 +179,7 @@ fn counted_rounds(value: Value) -> List<Text> {
 }
 
 // Goes into the section's next round, or past the section if its plan has no more.
-fn Cursor.begin_round(edit self, take section: Section) {
+fn Cursor.begin_round(edit self, take section: OpenSection) {
   @position = section.end
   @rounds.push(match section.plan {
     :named(names) => names.get(section.rounds_begun) else return

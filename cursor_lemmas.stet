@@ -31,7 +31,7 @@ spec fn Cursor.is_strictly_inside(self, form: Form, position: Int) -> Bool {
   @is_inside(form, position) and every section in @sections { position < section.end }
 }
 
-spec fn surround(sections: [Section], form: Form, position: Int) -> Bool {
+spec fn surround(sections: [OpenSection], form: Form, position: Int) -> Bool {
   (every section in sections {
     section.start < position <= section.end and form.section_end(section.start) == section.end
   })
@@ -43,7 +43,7 @@ spec fn surround(sections: [Section], form: Form, position: Int) -> Bool {
     and every depth, section in sections { form.scope_at(section.start).size == depth }
 }
 
-spec fn has_all_around(sections: [Section], form: Form, position: Int) -> Bool {
+spec fn has_all_around(sections: [OpenSection], form: Form, position: Int) -> Bool {
   every start in 0..position {
     form.section_end(start) <= position or any section in sections { section.start == start }
   }
@@ -61,7 +61,7 @@ pub spec fn Cursor.is_placed(self, form: Form) -> Bool {
 }
 
 // The form's scope at a position has a series for each section that's open there.
-proof fn has_scope_of_sections(sections: [Section], form: Form, position: Int) {
+proof fn has_scope_of_sections(sections: [OpenSection], form: Form, position: Int) {
   require surround(sections, form, position), every section in sections { position < section.end }
   require form.instruction(position) is not none
 
@@ -69,7 +69,13 @@ proof fn has_scope_of_sections(sections: [Section], form: Form, position: Int) {
 }
 
 // A section that's around two positions is at the same depth in both scopes, and only there.
-proof fn pairs_with_itself(sections: [Section], form: Form, earlier: Int, later: Int, depth: Int) {
+proof fn pairs_with_itself(
+  sections: [OpenSection],
+  form: Form,
+  earlier: Int,
+  later: Int,
+  depth: Int,
+) {
   require surround(sections, form, later), every section in sections { later < section.end }
   require 0 <= earlier <= later
   require 0 <= depth < sections.count(section => section.start < earlier)
@@ -80,7 +86,7 @@ proof fn pairs_with_itself(sections: [Section], form: Form, earlier: Int, later:
   counts_a_prefix(sections, earlier, depth)
 }
 
-proof fn counts_a_prefix(sections: [Section], earlier: Int, depth: Int) {
+proof fn counts_a_prefix(sections: [OpenSection], earlier: Int, depth: Int) {
   require every later in 0..sections.size {
     every at in 0..later { sections[at].start < sections[later].start }
   }
