@@ -1,7 +1,7 @@
 // Says what each stored answer becomes when the spelling of a text is corrected.
 
-import ./cursor { Lookup }
 import ./form { Form }
+import ./lookups { Lookup }
 import ./memory { Answer, Context, Memory }
 import ./values { Fact, Place, Value }
 
@@ -159,9 +159,7 @@ fn places_by_lookup(form: Form, context: Context) -> Map<Lookup, List<Place>> {
     position = form.find(fact.place.question) else continue
     if form.scope(position).size != fact.place.rounds.size { continue }
     for view in form.views_of(position) {
-      rounds =
-        List.filled_by(view.size, at => if view[at] { some(fact.place.rounds[at]) } else { none })
-      places.get_or_insert(Lookup { position, rounds }, []).push(fact.place)
+      places.get_or_insert(Lookup.listing(position, fact.place.rounds, view), []).push(fact.place)
     }
   }
 
@@ -174,9 +172,7 @@ fn lookups_from(form: Form, place: Place) -> List<Lookup> {
   :ask(question) = form.instruction(own) else panic("an id finds a question")
   question.depends_on.map(id => {
     position = form.find(id) else panic("a form only refers to its own questions")
-    rounds =
-      form.scope(position).map(series => form.scope(own).find(series).map(at => place.rounds[at]))
-    Lookup { position, rounds }
+    Lookup.meant_by(form, own, place.rounds, position)
   })
 }
 

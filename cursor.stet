@@ -5,6 +5,7 @@ part cursor_lemmas
 
 import ./form { Block, Condition, Form, Question, Series, View, is_view }
 import ./gaps { Gap }
+import ./lookups { Lookup, is_seen_as }
 import ./memory { Context }
 import ./values { Fact, Kind, Place, Value }
 
@@ -28,10 +29,6 @@ type Plan = named(List<Text>) | while_yes(Text)
 
 // A standing answer. `basis` has its context, as indexes into the cursor's `settled`.
 type Settled { fact: Fact, basis: List<Size> }
-
-// What a step means by an earlier question: the one at this position, in a given round of each
-// section around it, or in all of them where that's none.
-pub data Lookup { position: Size, rounds: List<Text?> }
 
 // What a lookup finds. `answers` has indexes into the cursor's `settled`. An answer is listed once
 // for each view that later steps have of its question, so weight[2026][Rex] may be both under
@@ -99,10 +96,7 @@ fn Cursor.note(edit self, form: Form, position: Size, answer: Size?) {
   for done, view in views {
     invariant @has_noted(old self, position, answer, views[..done])
 
-    // If a gap hides a section whose round the view needs, the key stops short at the gap.
-    size = if view[@rounds.size..].has(true) { @rounds.size } else { view.size }
-    rounds = List.filled_by(size, depth => if view[depth] { some(@rounds[depth]) } else { none })
-    edit found = @found.get_or_insert(Lookup { position, rounds }, Found {})
+    edit found = @found.get_or_insert(Lookup.listing(position, @rounds, view), Found {})
     if answer is some(index) { found.answers.push(index) } else { found.is_unsettled = true }
   }
 }
@@ -235,15 +229,7 @@ fn Cursor.answers_to(self, form: Form, id: Str) -> List<Size>? {
 
   position = form.find(id) else panic("a form only refers to its own questions")
   around_both = @sections.count(section => section.start < position)
-  (earlier, own) = (form.scope(position), form.scope(@position))
-
-  // A section that's around both matches itself, so only the others have to be searched for.
-  rounds = List.filled_by(earlier.size, depth => {
-    matched = if depth < around_both { some(depth) } else { own.find(earlier[depth]) }
-    matched.map(at => @rounds[at])
-  })
-
-  key = Lookup { position, rounds }
+  key = Lookup.meant_by(form, @position, @rounds, position, around_both)
   if @is_in_gap(key, around_both) { return none }
   found = @found.get(key) else return []
   if found.is_unsettled { none } else { found.answers }

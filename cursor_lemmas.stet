@@ -122,20 +122,6 @@ spec fn Cursor.round_for(self, form: Form, position: Size, depth: Int) -> Text? 
   @rounds.get(try form.scope_at(@position).find(try form.scope_at(position).get(depth)))
 }
 
-// Whether `seen` has the rounds of the key that a view gives for these.
-spec fn is_seen_as(rounds: [Text], view: [Bool], seen: [Text?]) -> Bool {
-  stops_short = any depth in rounds.size..view.size { view[depth] }
-  seen.size == (if stops_short { rounds.size } else { view.size }) and every depth, round in seen {
-    round == if view[depth] { rounds.get(depth) } else { none }
-  }
-}
-
-// Whether a place's answer is listed under this key.
-pub spec fn Lookup.covers(self, form: Form, place: Place) -> Bool {
-  form.find(place.question) == @position
-    and any view in form.views_at(@position) { is_seen_as(place.rounds, view, @rounds) }
-}
-
 // Whether something that a key stands for is unsettled, or in a section that's undecided.
 spec fn Cursor.waits_for(self, key: Lookup) -> Bool {
   @is_unsettled(key) or @is_hidden(key, @around_both(key.position))

@@ -2,9 +2,10 @@
 
 part route_lemmas
 
-import ./cursor { Cursor, Lookup, looks_in_shared_rounds, passes_on }
+import ./cursor { Cursor, looks_in_shared_rounds, passes_on }
 import ./form { Form, Question }
 import ./gaps { Gap }
+import ./lookups { Lookup }
 import ./memory { Context, Memory, Status }
 import ./values { Fact, Place, Value }
 
