@@ -2,7 +2,8 @@
 
 import ./form { Form }
 import ./lookups { Lookup }
-import ./memory { Answer, Context, Memory }
+import ./memory { Answer, Context, Memory, recalled }
+import ./superseded
 import ./values { Fact, Place, Value }
 
 pub type Correction {
@@ -13,16 +14,7 @@ pub type Correction {
 }
 
 pub fn Correction.new(memory: Memory, place: Place, old_text: Str, new_text: Str) -> Correction {
-  Correction { place, old_text, new_text, spellings: by_context(memory.at(place)) }
-}
-
-// Returns the value that counts in each context, and so leaves out any that's superseded.
-fn by_context(answers: [Answer]) -> Map<Context, Value> {
-  claim every context: Context { result.get(context) == recalled(answers, context) }
-
-  var values = Map<Context, Value>()
-  for answer in answers { _ = values.get_or_insert(answer.context, answer.value) }
-  values
+  Correction { place, old_text, new_text, spellings: superseded.counting_values(memory.at(place)) }
 }
 
 fn Correction.is_misspelled(self, place: Place, value: Value) -> Bool {
@@ -45,7 +37,7 @@ pub fn Correction.clashes(self, place: Place, answers: [Answer]) -> Bool {
 
   if answers.size < 2 { return false }
   var values = Map<Context, Value>()
-  counting = by_context(answers)
+  counting = superseded.counting_values(answers)
   for context, value in counting {
     invariant every done: Context {
       if not _rest.has(done) and counting.get(done) is some(was) {
@@ -177,11 +169,6 @@ fn lookups_from(form: Form, place: Place) -> List<Lookup> {
 }
 
 // The rest is only for claims.
-
-// The value that's stored under a context. Any after the first is superseded.
-pub spec fn recalled(answers: [Answer], context: Context) -> Value? {
-  answers.first_where(answer => answer.context == context)?.value
-}
 
 // Whether each context's group has just its values, and starts with the one that's recalled.
 spec fn are_grouped(groups: Map<Context, Group>, answers: [Answer]) -> Bool {

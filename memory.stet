@@ -1,9 +1,10 @@
 // Keeps each answer with the context that it was given in, and decides what it's worth in another.
 
 import json { Json }
-import ./corrections { Correction, Respelling, recalled }
+import ./corrections { Correction, Respelling }
 import ./form { Form }
 import ./sections { Move, Section }
+import ./superseded
 import ./values { Fact, Kind, Place, Value, removed_prefix }
 
 // The earlier answers that a question's meaning depends on, sorted by place.
@@ -27,9 +28,9 @@ pub fn Status.value(self) -> Value? {
 // around it.
 pub data RemovedRound { driver: Place, number: Int, name: Text } where number >= 1
 
-// A place has one answer for each context that it has been answered in, and right behind it any
-// that it superseded, which only an earlier release's correction could do. Nothing here records the
-// route or the time of a change, which is why changing an answer back leaves no trace.
+// A place has one answer for each context that it has been answered in, apart from those that
+// superseded.stet explains. Nothing here records the route or the time of a change, which is why
+// changing an answer back leaves no trace.
 pub type Memory {
   answers: Map<Place, List<Answer>>,
   removed: List<RemovedRound> = [],  // The most recent is last.
@@ -292,8 +293,7 @@ fn position_of(answers: [Answer], context: Context) -> Size? {
   answers.find_where(answer => answer.context == context)
 }
 
-// Returns the answer whose context has most in common with this one. The later one wins a tie,
-// unless it's superseded by the other.
+// Returns the answer whose context has most in common with this one. The later one wins a tie.
 fn nearest(answers: [Answer], kind: Kind, context: Context) -> Answer? {
   claim (result is not none) == answers.any(answer => kind.accepts(answer.value))
   claim if result is some(answer) { answers.has(answer) and kind.accepts(answer.value) }
@@ -321,9 +321,12 @@ fn nearest(answers: [Answer], kind: Kind, context: Context) -> Answer? {
     }
   }
 
-  // Any answer that supersedes this one is just before it.
-  last = try best
-  start =
-    (answers[..last].find_last_where(other => other.context != answers[last].context) else -1) + 1
-  answers[start..last + 1].first_where(answer => kind.accepts(answer.value))
+  superseded.first_that_fits(answers, try best, kind)
+}
+
+// The rest is only for claims.
+
+// The value that's stored under a context.
+pub spec fn recalled(answers: [Answer], context: Context) -> Value? {
+  answers.first_where(answer => answer.context == context)?.value
 }
