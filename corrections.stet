@@ -31,8 +31,20 @@ pub fn Correction.context(self, context: Context) -> Context {
   context.map(fact => Fact { place: fact.place, value: @value(fact.place, fact.value) })
 }
 
-// Whether two different answers at a place would end up with one context, where only one can count.
-pub fn Correction.clashes(self, place: Place, answers: [Answer]) -> Bool {
+// Returns a place where two different answers would end up with one context, where only one can
+// count.
+pub fn Correction.first_clash(self, memory: Memory) -> Place? {
+  claim if result is some(place) { @respelling().confuses(place, memory.at(place)) }
+  claim (result is not none) == @respelling().has_clash_in(memory)
+
+  for place, answers in memory.answers {
+    if @clashes(place, answers) { return place }
+  }
+
+  none
+}
+
+fn Correction.clashes(self, place: Place, answers: [Answer]) -> Bool {
   claim result == @respelling().confuses(place, answers)
 
   if answers.size < 2 { return false }
@@ -62,7 +74,30 @@ pub fn Correction.clashes(self, place: Place, answers: [Answer]) -> Bool {
   false
 }
 
-pub fn Correction.answers(self, form: Form, place: Place, answers: [Answer]) -> List<Answer> {
+// Returns the same places, in the same order, with their answers respelled.
+pub fn Correction.applied_to(self, form: Form, memory: Memory) -> Memory {
+  claim every place: Place {
+    @respelling().turns(place, memory.at(place), result.at(place))
+  }
+
+  claim @respelling().has_clash_in(memory) or @respelling().keeps_all(memory, result)
+
+  var corrected = Map<Place, List<Answer>>()
+  for place, answers in memory.answers {
+    invariant every done: Place {
+      if corrected.get(done) is some(after) {
+        @respelling().confuses(done, memory.at(done))
+          or @respelling().keeps(done, memory.at(done), after)
+      }
+    }
+
+    corrected[place] = @answers(form, place, answers)
+  }
+
+  Memory { answers: corrected, removed: memory.removed }
+}
+
+fn Correction.answers(self, form: Form, place: Place, answers: [Answer]) -> List<Answer> {
   claim @respelling().turns(place, answers, result)
   claim @respelling().confuses(place, answers) or @respelling().keeps(place, answers, result)
 
@@ -217,8 +252,23 @@ pub spec fn Respelling.confuses(self, place: Place, answers: [Answer]) -> Bool {
   }
 }
 
+pub spec fn Respelling.has_clash_in(self, memory: Memory) -> Bool {
+  any place: Place { @confuses(place, memory.at(place)) }
+}
+
+// Whether all that the earlier memory recalls is recalled by the later one, once it's respelled.
+pub spec fn Respelling.keeps_all(self, before: Memory, after: Memory) -> Bool {
+  every place: Place {
+    every context: Context {
+      if before.recall(place, context) is some(value) {
+        after.recall(place, @context(context)) == @value(place, value)
+      }
+    }
+  }
+}
+
 // Whether each context's answer is still the one for that context, once both are respelled.
-pub spec fn Respelling.keeps(self, place: Place, before: [Answer], after: [Answer]) -> Bool {
+spec fn Respelling.keeps(self, place: Place, before: [Answer], after: [Answer]) -> Bool {
   every context: Context {
     if recalled(before, context) is some(value) {
       recalled(after, @context(context)) == @value(place, value)

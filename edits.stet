@@ -222,11 +222,11 @@ fn correct(form: Form, before: Snapshot, place: Place, new_text: Str) -> Outcome
   :text(old_text) = standing else panic("a standing answer fits its question")
 
   correction = Correction(before.memory, place, old_text, new_text)
-  if before.memory.first_clash(correction) is some(other) { fail :answers_clash(other) }
+  if correction.first_clash(before.memory) is some(other) { fail :answers_clash(other) }
   memory = if new_text == old_text {
     before.memory
   } else {
-    before.memory.corrected(form, correction)
+    correction.applied_to(form, before.memory)
   }
 
   Outcome {

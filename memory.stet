@@ -1,7 +1,6 @@
 // Keeps each answer with the context that it was given in, and decides what it's worth in another.
 
 import json { Json }
-import ./corrections { Correction, Respelling }
 import ./form { Form }
 import ./sections { Move, Section }
 import ./superseded
@@ -32,8 +31,8 @@ pub data RemovedRound { driver: Place, number: Int, name: Text } where number >=
 // superseded.stet explains. Nothing here records the route or the time of a change, which is why
 // changing an answer back leaves no trace.
 pub type Memory {
-  answers: Map<Place, List<Answer>>,
-  removed: List<RemovedRound> = [],  // The most recent is last.
+  internal answers: Map<Place, List<Answer>>,
+  internal removed: List<RemovedRound> = [],  // The most recent is last.
 }
 
 pub Memory is Json { is_saved = true }
@@ -140,56 +139,6 @@ internal spec fn Memory.keeps(self, earlier: Memory, form: Form, move: Move) -> 
 
 internal spec fn have_same_values(one: [Answer], other: [Answer]) -> Bool {
   one.size == other.size and every at, answer in one { answer.value == other[at].value }
-}
-
-// Returns a place where a correction would leave two different answers with one context.
-internal fn Memory.first_clash(self, correction: Correction) -> Place? {
-  claim if result is some(place) { correction.respelling().confuses(place, @at(place)) }
-  claim (result is not none) == @has_clash(correction.respelling())
-
-  for place, answers in @answers {
-    if correction.clashes(place, answers) { return place }
-  }
-
-  none
-}
-
-// Returns the same places, in the same order, with their answers as a correction leaves them.
-internal fn Memory.corrected(self, form: Form, correction: Correction) -> Memory {
-  claim every place: Place {
-    correction.respelling().turns(place, @at(place), result.at(place))
-  }
-
-  claim @has_clash(correction.respelling()) or result.recalls_all_of(self, correction.respelling())
-
-  var corrected = Map<Place, List<Answer>>()
-  for place, answers in @answers {
-    invariant every done: Place {
-      if corrected.get(done) is some(after) {
-        correction.respelling().confuses(done, @at(done))
-          or correction.respelling().keeps(done, @at(done), after)
-      }
-    }
-
-    corrected[place] = correction.answers(form, place, answers)
-  }
-
-  Memory { answers: corrected, removed: @removed }
-}
-
-internal spec fn Memory.has_clash(self, respelling: Respelling) -> Bool {
-  any place: Place { respelling.confuses(place, @at(place)) }
-}
-
-// Whether all that the earlier memory recalls is recalled here too, once it's respelled.
-internal spec fn Memory.recalls_all_of(self, earlier: Memory, respelling: Respelling) -> Bool {
-  every place: Place {
-    every context: Context {
-      if earlier.recall(place, context) is some(value) {
-        @recall(place, respelling.context(context)) == respelling.value(place, value)
-      }
-    }
-  }
 }
 
 // Returns a name for a round that's about to be removed. A name can outlive its removal, at a place

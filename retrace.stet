@@ -311,7 +311,7 @@ pub fn Interview.apply(edit self, change: Edit) fails EditRefusal {
       == ((old self).stop(place) is some(stop)
         and stop.question.kind == :text
         and stop.status is :stands(:text(old_text))
-        and not (old @memory).has_clash(Respelling { place, old_text, new_text }))
+        and not Respelling { place, old_text, new_text }.has_clash_in(old @memory))
   }
 
   // The refusal for a clash names a place that has one.
@@ -334,7 +334,7 @@ pub fn Interview.apply(edit self, change: Edit) fails EditRefusal {
   // After a correction, every answer is still the one for its circumstances, as respelled.
   claim if succeeds and change is :correct(place, new_text) {
     (old self).value(place) is some(:text(old_text))
-      and @memory.recalls_all_of(old @memory, Respelling { place, old_text, new_text })
+      and Respelling { place, old_text, new_text }.keeps_all(old @memory, @memory)
   }
 
   // No other place loses a value, even one that was given under the new spelling.
