@@ -1,28 +1,16 @@
 // Says what each stored answer becomes when the spelling of a text is corrected.
 
 import ./form { Form }
-import ./lookups { Lookup }
 import ./memory { Answer, Context, Memory, recalled }
+import ./merging { Merger }
 import ./superseded
 import ./values { Fact, Place, Value }
 
-pub type Correction {
-  pub readonly place: Place,
-  old_text: Text,
-  new_text: Text,
-  spellings: Map<Context, Value>,  // What the place had in each of its own contexts.
-}
-
-pub fn Correction.new(memory: Memory, place: Place, old_text: Str, new_text: Str) -> Correction {
-  Correction { place, old_text, new_text, spellings: superseded.counting_values(memory.at(place)) }
-}
-
-fn Correction.is_misspelled(self, place: Place, value: Value) -> Bool {
-  place == @place and value is :text(text) and text == @old_text
-}
+pub data Correction { place: Place, old_text: Text, new_text: Text }
 
 fn Correction.value(self, place: Place, value: Value) -> Value {
-  if @is_misspelled(place, value) { :text(@new_text) } else { value }
+  is_misspelled = place == @place and value is :text(text) and text == @old_text
+  if is_misspelled { :text(@new_text) } else { value }
 }
 
 pub fn Correction.context(self, context: Context) -> Context {
@@ -82,6 +70,7 @@ pub fn Correction.applied_to(self, form: Form, memory: Memory) -> Memory {
 
   claim @respelling().has_clash_in(memory) or @respelling().keeps_all(memory, result)
 
+  merger = Merger(memory, Fact { place: @place, value: :text(@old_text) })
   var corrected = Map<Place, List<Answer>>()
   for place, answers in memory.answers {
     invariant every done: Place {
@@ -91,13 +80,19 @@ pub fn Correction.applied_to(self, form: Form, memory: Memory) -> Memory {
       }
     }
 
-    corrected[place] = @answers(form, place, answers)
+    corrected[place] = @answers(form, merger, place, answers)
   }
 
   Memory { answers: corrected, removed: memory.removed }
 }
 
-fn Correction.answers(self, form: Form, place: Place, answers: [Answer]) -> List<Answer> {
+fn Correction.answers(
+  self,
+  form: Form,
+  merger: Merger,
+  place: Place,
+  answers: [Answer],
+) -> List<Answer> {
   claim @respelling().turns(place, answers, result)
   claim @respelling().confuses(place, answers) or @respelling().keeps(place, answers, result)
 
@@ -114,114 +109,11 @@ fn Correction.answers(self, form: Form, place: Place, answers: [Answer]) -> List
     recalls_respelled(@respelling(), place, answers, respelled, context)
   }
 
-  if respelled.size > 1 { @merged(form, answers, respelled) } else { respelled }
-}
-
-// The values that a correction leaves with one context, and where they go among the place's
-// answers.
-type Group { position: Size, values: List<Value> = [] }
-
-// If a place was answered under both spellings, its two equal answers become one, at the position
-// of the one that prevails. Any that were superseded stay right behind it.
-fn Correction.merged(self, form: Form, answers: [Answer], respelled: [Answer]) -> List<Answer> {
-  claim every answer: Answer { result.has(answer) == respelled.has(answer) }
-  claim every context: Context { recalled(result, context) == recalled(respelled, context) }
-
-  var groups = Map<Context, Group>()
-  for at, answer in respelled {
-    invariant are_grouped(groups, respelled[..at])
-
-    edit group = groups.get_or_insert(answer.context, Group { position: at })
-    group.values.push_unique(answer.value)
-    was = answers[at].context
-    if was != answers[group.position].context and @prevails(form, was) { group.position = at }
-  }
-
-  var merged = List<Answer>()
-  for at, answer in respelled {
-    invariant every other: Answer {
-      merged.has(other) == (respelled.has(other) and is_before(groups, other.context, at))
-    }
-
-    invariant every context: Context {
-      recalled(merged, context)
-        == if is_before(groups, context, at) { recalled(respelled, context) } else { none }
-    }
-
-    group = groups.get(answer.context) else panic("each context has a group")
-    if group.position != at { continue }
-    merged.append(group.values.map(value => Answer { value, context: answer.context }))
-  }
-
-  merged
-}
-
-// Of two contexts that differ only in the spelling, the old one prevails if the corrected place had
-// the old text in those circumstances. Its position decides a tie between offers.
-fn Correction.prevails(self, form: Form, context: Context) -> Bool {
-  own = @spellings.get(context_within(form, @place, context))
-  had_old_text = own is some(value) and @is_misspelled(@place, value)
-  context.any(fact => @is_misspelled(fact.place, fact.value)) == had_old_text
-}
-
-// Picks a place's own context out of that of an answer that depends on it.
-fn context_within(form: Form, place: Place, later: Context) -> Context {
-  var unvisited = places_by_lookup(form, later), basis = Set<Place>()
-  var pending: List<Place> = [place]
-  while pending.pop() is some(dependent) {
-    for lookup in lookups_from(form, dependent) {
-      found = unvisited.swap_remove(lookup) else continue
-      basis.extend(found)
-      pending.append(found)
-    }
-  }
-
-  later.filter(fact => basis.has(fact.place))
-}
-
-// Lists a context's places wherever a cursor would, apart from any that the form no longer has.
-fn places_by_lookup(form: Form, context: Context) -> Map<Lookup, List<Place>> {
-  var places = Map<Lookup, List<Place>>()
-  for fact in context {
-    position = form.find(fact.place.question) else continue
-    if form.scope(position).size != fact.place.rounds.size { continue }
-    for view in form.views_of(position) {
-      places.get_or_insert(Lookup.listing(position, fact.place.rounds, view), []).push(fact.place)
-    }
-  }
-
-  places
-}
-
-// Returns what a place's question means by each of those that it depends on.
-fn lookups_from(form: Form, place: Place) -> List<Lookup> {
-  own = form.find(place.question) else panic("the form has this place")
-  :ask(question) = form.instruction(own) else panic("an id finds a question")
-  question.depends_on.map(id => {
-    position = form.find(id) else panic("a form only refers to its own questions")
-    Lookup.meant_by(form, own, place.rounds, position)
-  })
+  // A place that was answered under both spellings now has the same answer twice.
+  if respelled.size > 1 { merger.merged(form, answers, respelled) } else { respelled }
 }
 
 // The rest is only for claims.
-
-// Whether each context's group has just its values, and starts with the one that's recalled.
-spec fn are_grouped(groups: Map<Context, Group>, answers: [Answer]) -> Bool {
-  (every answer: Answer {
-    answers.has(answer)
-      == (groups.get(answer.context) is some(group) and group.values.has(answer.value))
-  })
-    and every context: Context {
-      if groups.get(context) is some(group) {
-        answers.get(group.position)?.context == context
-          and group.values.first() == recalled(answers, context)
-      }
-    }
-}
-
-spec fn is_before(groups: Map<Context, Group>, context: Context, at: Int) -> Bool {
-  groups.get(context) is some(group) and group.position < at
-}
 
 // What a correction is meant to do.
 pub data Respelling { place: Place, old_text: Text, new_text: Text }

@@ -221,7 +221,7 @@ fn correct(form: Form, before: Snapshot, place: Place, new_text: Str) -> Outcome
   standing = before.route.stop(place)?.status.value() else fail :no_standing_answer(place)
   :text(old_text) = standing else panic("a standing answer fits its question")
 
-  correction = Correction(before.memory, place, old_text, new_text)
+  correction = Correction { place, old_text, new_text }
   if correction.first_clash(before.memory) is some(other) { fail :answers_clash(other) }
   memory = if new_text == old_text {
     before.memory
