@@ -11,6 +11,7 @@ import ./edits
 import ./fates
 import ./form
 import ./memory
+import ./offers
 import ./route
 import ./values
 
@@ -27,8 +28,8 @@ pub type FormError = form.FormError
 
 pub type Context = memory.Context
 pub type Answer = memory.Answer
-pub type Status = memory.Status
 pub type Memory = memory.Memory
+pub type Status = offers.Status
 
 pub type Stop = route.Stop
 pub type Fate = fates.Fate

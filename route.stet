@@ -6,7 +6,8 @@ import ./cursor { Cursor, looks_in_shared_rounds, passes_on }
 import ./form { Form, Question }
 import ./gaps { Gap }
 import ./lookups { Lookup }
-import ./memory { Context, Memory, Status }
+import ./memory { Context, Memory }
+import ./offers { Status }
 import ./values { Fact, Place, Value }
 
 // A question on the route. `context` is none exactly when its status is `waiting`.
@@ -31,7 +32,7 @@ pub fn retrace(form: Form, memory: Memory) -> Route {
 
     spec earlier = stops
     spec before = cursor
-    status = memory.status(slot.place, slot.question.kind, slot.context)
+    status = offers.status_at(memory, slot.place, slot.question.kind, slot.context)
     stops.push(Stop { question: slot.question, place: slot.place, context: slot.context, status })
     cursor = cursor.after(form, status.value())
     proof takes_one_step(form, earlier, stops[stops.size - 1], before, cursor)
@@ -56,7 +57,7 @@ pub fn Route.is_known(self) -> Bool { @gaps.is_empty() }
 // Whether each stop has the status that the stored answers give it.
 pub spec fn Route.is_justified_by(self, memory: Memory) -> Bool {
   every stop in @stops {
-    memory.justifies(stop.status, stop.place, stop.question.kind, stop.context)
+    offers.justifies(memory, stop.status, stop.place, stop.question.kind, stop.context)
   }
 }
 
