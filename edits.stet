@@ -5,8 +5,9 @@ import ./corrections { Correction }
 import ./fates { Fate, Preview, Snapshot }
 import ./form { Form }
 import ./memory { Context, Memory, RemovedRound }
+import ./moves { Move }
 import ./route { Route, Stop }
-import ./sections { Move, Section }
+import ./sections { Section }
 import ./values { Place, Value }
 
 // A section is named by the place of its count or list. An "add another" section is named by its
@@ -147,7 +148,7 @@ fn remove(form: Form, before: Snapshot, section: Section, number: Int) -> Outcom
 
   name = before.memory.unused_name()
   move = Move { section, renaming: :take_out(number, name) }
-  var memory = before.memory.moved(form, move)
+  var memory = move.applied_to(form, before.memory)
   memory.add_removed(RemovedRound { driver: section.driver_in(name), number, name })
   retraced(form, move, memory, reply)
 }
@@ -178,7 +179,7 @@ fn put_back(form: Form, before: Snapshot, section: Section) -> Outcome fails Edi
   if displaces and number < round.number { fail :rounds_on_hold(section.named) }
 
   move = Move { section, renaming: :put_in(number, round.name) }
-  var memory = before.memory.moved(form, move)
+  var memory = move.applied_to(form, before.memory)
   memory.forget_removal(round.name)
   outcome = retraced(form, move, memory, reply)
   if section.kind == :counted { return outcome }
@@ -211,7 +212,7 @@ fn rename(form: Form, before: Snapshot, list: Place, item: Str, new_name: Str) -
   if uses_name(form, before.memory, section, new_name) { fail :name_in_use(list) }
 
   move = Move { section, renaming: :item(item, new_name) }
-  retraced(form, move, before.memory.moved(form, move), none)
+  retraced(form, move, move.applied_to(form, before.memory), none)
 }
 
 fn correct(form: Form, before: Snapshot, place: Place, new_text: Str) -> Outcome fails EditRefusal {
@@ -320,7 +321,7 @@ fn uses_name(form: Form, memory: Memory, section: Section, name: Str) -> Bool {
 // Whether this has the earlier answers, as an edit of the named place leaves them, and their route.
 pub spec fn Outcome.comes_from(self, form: Form, before: Memory, named: Place) -> Bool {
   @route == route.retrace(form, @memory) and match @rewrite {
-    :move(move) => move.section.named == named and @memory.keeps(before, form, move)
+    :move(move) => move.section.named == named and move.keeps(form, before, @memory)
     :correction(correction) => correction.place == named
   }
 }

@@ -1,8 +1,7 @@
 // Keeps each answer with the context that it was given in. This is all that an interview saves.
 
 import json { Json }
-import ./form { Form }
-import ./sections { Move, Section }
+import ./sections { Section }
 import ./values { Fact, Place, Value, removed_prefix }
 
 // The earlier answers that a question's meaning depends on, sorted by place.
@@ -85,48 +84,6 @@ internal fn Memory.each_mention(self, visit: fn(Place, Value?)) {
       for fact in answer.context { visit(fact.place, fact.value) }
     }
   }
-}
-
-// Returns the same answers, in the same order, under the names that an edit gives their rounds.
-internal fn Memory.moved(self, form: Form, move: Move) -> Memory {
-  claim result.keeps(self, form, move)
-
-  var moved = Map<Place, List<Answer>>()
-  for place, answers in @answers {
-    invariant every done, before in @answers {
-      _rest.has(done)
-        or (move.destination(form, done) is some(to)
-          and to.question == done.question
-          and moved.get(to) is some(after)
-          and (done == move.section.named or have_same_values(after, before)))
-    }
-
-    new_place = move.place(form, place)
-    if moved.has(new_place) { panic("an edit never gives two rounds the same name") }
-    moved[new_place] = answers.map(answer => Answer {
-      value: move.value(place, answer.value),
-      context: move.context(form, answer.context),
-    })
-  }
-
-  removed = @removed.map(round => RemovedRound { ..round, driver: move.place(form, round.driver) })
-  Memory { answers: moved, removed }
-}
-
-// Whether each place's values are at its new place. It leaves out the question that drives the
-// move.
-internal spec fn Memory.keeps(self, earlier: Memory, form: Form, move: Move) -> Bool {
-  every place: Place {
-    not earlier.has(place)
-      or place.question == move.section.named.question
-      or (move.destination(form, place) is some(to)
-        and to.question == place.question
-        and have_same_values(@at(to), earlier.at(place)))
-  }
-}
-
-internal spec fn have_same_values(one: [Answer], other: [Answer]) -> Bool {
-  one.size == other.size and every at, answer in one { answer.value == other[at].value }
 }
 
 // Returns a name for a round that's about to be removed. A name can outlive its removal, at a place

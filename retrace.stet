@@ -11,6 +11,7 @@ import ./edits
 import ./fates
 import ./form
 import ./memory
+import ./moves
 import ./offers
 import ./route
 import ./values
@@ -302,7 +303,7 @@ pub fn Interview.apply(edit self, change: Edit) fails EditRefusal {
       or (old self).stored(place).is_empty()
       or any moved: Place {
         moved.question == place.question
-          and memory.have_same_values(@stored(moved), (old self).stored(place))
+          and moves.have_same_values(@stored(moved), (old self).stored(place))
       }
   }
 
