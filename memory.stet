@@ -1,8 +1,7 @@
 // Keeps each answer with the context that it was given in. This is all that an interview saves.
 
 import json { Json }
-import ./sections { Section }
-import ./values { Fact, Place, Value, removed_prefix }
+import ./values { Fact, Place, Value }
 
 // The earlier answers that a question's meaning depends on, sorted by place.
 pub type Context = List<Fact>
@@ -35,9 +34,6 @@ internal fn Memory.places(self) -> List<Place> {
 
   @answers.keys()
 }
-
-// Whether a place has ever been answered.
-internal spec fn Memory.has(self, place: Place) -> Bool { @answers.has(place) }
 
 // Returns the answers that were given at a place, in the order that their contexts first came up.
 internal fn Memory.at(self, place: Place) -> [Answer] {
@@ -86,30 +82,18 @@ internal fn Memory.each_mention(self, visit: fn(Place, Value?)) {
   }
 }
 
-// Returns a name for a round that's about to be removed. A name can outlive its removal, at a place
-// that a revised form didn't have when the round was put back, so this looks at all that's stored.
-internal fn Memory.unused_name(self) -> Text {
-  var used = Set.of(@removed.map(round => round.name))
-  @each_mention((place, _) => {
-    for round in place.rounds {
-      if round.starts_with(removed_prefix) { used.add(round) }
-    }
-  })
-
-  var number = 1
-  while used.has("{removed_prefix}{number}") { number += 1 }
-  "{removed_prefix}{number}"
+fn position_of(answers: [Answer], context: Context) -> Size? {
+  answers.find_where(answer => answer.context == context)
 }
 
-internal fn Memory.add_removed(edit self, take round: RemovedRound) { @removed.push(round) }
+// The rest is only for claims.
 
-// Returns the section's most recently removed round.
-internal fn Memory.last_removed(self, section: Section) -> RemovedRound? {
-  @removed.last_where(round => round.driver == section.driver_in(round.name))
-}
+// Whether a place has ever been answered.
+internal spec fn Memory.has(self, place: Place) -> Bool { @answers.has(place) }
 
-internal fn Memory.forget_removal(edit self, name: Str) {
-  @removed.retain(round => round.name != name)
+// The value that's stored under a context.
+pub spec fn recalled(answers: [Answer], context: Context) -> Value? {
+  answers.first_where(answer => answer.context == context)?.value
 }
 
 // This is `store` as a claim can call it. To a proof, it's none if the call doesn't return.
@@ -132,15 +116,4 @@ internal proof fn storing_is_undone(
       and changed.after_store(place, context, original) is some(back) {
     identical(back, memory)
   }
-}
-
-fn position_of(answers: [Answer], context: Context) -> Size? {
-  answers.find_where(answer => answer.context == context)
-}
-
-// The rest is only for claims.
-
-// The value that's stored under a context.
-pub spec fn recalled(answers: [Answer], context: Context) -> Value? {
-  answers.first_where(answer => answer.context == context)?.value
 }
