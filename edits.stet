@@ -137,7 +137,7 @@ fn rename(form: Form, before: Snapshot, list: Place, item: Str, new_name: Str) -
   if uses_name(form, before.memory, section, new_name) { fail :name_in_use(list) }
 
   move = Move { section, renaming: :item(item, new_name) }
-  retraced(form, move, move.applied_to(form, before.memory), none)
+  store_and_retrace(form, move, move.applied_to(form, before.memory), none)
 }
 
 fn correct(form: Form, before: Snapshot, place: Place, new_text: Str) -> Outcome fails EditRefusal {
@@ -163,9 +163,9 @@ fn correct(form: Form, before: Snapshot, place: Place, new_text: Str) -> Outcome
   }
 }
 
-// Gives the reply, if there is one, and finds the new route. `answered` has any earlier reply's
+// Stores the reply, if there is one, and finds the new route. `answered` has any earlier reply's
 // place.
-fn retraced(
+fn store_and_retrace(
   form: Form,
   move: Move,
   take memory: Memory,
