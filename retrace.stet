@@ -295,57 +295,21 @@ pub fn Interview.apply(edit self, change: Edit) fails EditRefusal {
   claim if fails { identical(self, old self) }
   claim identical(@form, old @form)
 
-  // When rounds move, only the section's own count, list or yes/no can lose an answer, or have one
-  // altered.
-  claim every place: Place {
-    change is :correct(_, _)
-      or place.question == change.named().question
-      or (old self).stored(place).is_empty()
-      or any moved: Place {
-        moved.question == place.question
-          and moves.have_same_values(@stored(moved), (old self).stored(place))
-      }
-  }
+  // What an edit of a round does.
+  claim change is :correct(_, _) or keeps_values(old self, self, change.named().question)
 
-  // Any free text that stands can be corrected, unless two answers would clash, and nothing else.
+  // When a correction is refused.
   claim if change is :correct(place, new_text) {
-    succeeds
-      == ((old self).stop(place) is some(stop)
-        and stop.question.kind == :text
-        and stop.status is :stands(:text(old_text))
-        and not Respelling { place, old_text, new_text }.has_clash_in(old @memory))
+    succeeds == (old self).can_correct(place, new_text)
   }
 
-  // The refusal for a clash names a place that has one.
   claim if change is :correct(place, new_text) and fails EditRefusal.answers_clash(other) {
-    @value(place) is some(:text(old_text))
-      and Respelling { place, old_text, new_text }.confuses(other, @stored(other))
+    @has_clash_at(other, place, new_text)
   }
 
-  // A correction respells just that place's old text, and neither loses nor invents an answer.
+  // What a correction does.
   claim if succeeds and change is :correct(place, new_text) {
-    (old self).value(place) is some(:text(old_text)) and every other: Place {
-      Respelling { place, old_text, new_text }.turns(
-        other,
-        (old self).stored(other),
-        @stored(other),
-      )
-    }
-  }
-
-  // After a correction, every answer is still the one for its circumstances, as respelled.
-  claim if succeeds and change is :correct(place, new_text) {
-    (old self).value(place) is some(:text(old_text))
-      and Respelling { place, old_text, new_text }.keeps_all(old @memory, @memory)
-  }
-
-  // No other place loses a value, even one that was given under the new spelling.
-  claim if change is :correct(place, _) {
-    every other: Place {
-      other == place or every was in (old self).stored(other) {
-        any answer in @stored(other) { answer.value == was.value }
-      }
-    }
+    is_respelled(old self, self, place, new_text)
   }
 
   claim if change is :correct(place, new_text) and (old self).value(place) == :text(new_text) {
@@ -411,6 +375,41 @@ internal spec fn Interview.takes(self, place: Place, value: Value) -> Bool {
 internal fn Interview.memory_after(self, change: Edit) -> Memory? {
   outcome = edits.outcome(@form, @snapshot(), change) catch _ { return none }
   outcome.memory
+}
+
+// Whether each place's values are all still together, at some place of the same question. Only the
+// section's own count, list or yes/no can lose an answer, or have one altered.
+spec fn keeps_values(before: Interview, after: Interview, driver: Text) -> Bool {
+  every place: Place {
+    place.question == driver or before.stored(place).is_empty() or any moved: Place {
+      moved.question == place.question
+        and moves.have_same_values(after.stored(moved), before.stored(place))
+    }
+  }
+}
+
+// Any free text that stands can be corrected, unless two answers would clash, and nothing else.
+spec fn Interview.can_correct(self, place: Place, new_text: Text) -> Bool {
+  @stop(place) is some(stop)
+    and stop.question.kind == :text
+    and stop.status is :stands(:text(old_text))
+    and not Respelling { place, old_text, new_text }.has_clash_in(@memory)
+}
+
+// Whether correcting a place would bring two different answers at the other into one context.
+spec fn Interview.has_clash_at(self, other: Place, place: Place, new_text: Text) -> Bool {
+  @value(place) is some(:text(old_text))
+    and Respelling { place, old_text, new_text }.confuses(other, @stored(other))
+}
+
+// Whether just that place's old text has been respelled. No answer is lost or invented, and each is
+// still the one for its circumstances, as respelled.
+spec fn is_respelled(before: Interview, after: Interview, place: Place, new_text: Text) -> Bool {
+  some(:text(old_text)) = before.value(place) else return false
+  respelling = Respelling { place, old_text, new_text }
+  (every other: Place {
+    respelling.turns(other, before.stored(other), after.stored(other))
+  }) and respelling.keeps_all(before.memory, after.memory)
 }
 
 // Whether a preview says exactly how two states of an interview differ, apart from at one place.
