@@ -11,7 +11,7 @@ pub data Lookup { position: Size, rounds: List<Text?> }
 
 // Returns the key that an answer in these rounds is listed under, for the steps that have this
 // view.
-pub fn Lookup.listing(position: Size, rounds: [Text], view: [Bool]) -> Lookup {
+pub inline fn Lookup.listing(position: Size, rounds: [Text], view: [Bool]) -> Lookup {
   // If a gap hides a section whose round the view needs, the key stops short at the gap.
   size = if view[rounds.size..].has(true) { rounds.size } else { view.size }
   seen = List.filled_by(size, depth => if view[depth] { some(rounds[depth]) } else { none })
@@ -20,7 +20,7 @@ pub fn Lookup.listing(position: Size, rounds: [Text], view: [Bool]) -> Lookup {
 
 // Returns what a step in these rounds means by the question at an earlier position. `around_both`
 // only saves time. It's the number of sections that are known to be around both of them.
-pub fn Lookup.meant_by(
+pub inline fn Lookup.meant_by(
   form: Form,
   step: Size,
   rounds: [Text],
