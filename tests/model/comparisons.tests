@@ -1,11 +1,11 @@
 // Makes the same random changes to an interview and to the model, and checks that they agree.
 
-import json { Json }
 import random { Rng }
-import ../../retrace { Answer, Edit, Form, Interview, Memory, Place, Step, Stop }
+import ../../retrace { Answer, Edit, Form, Interview, Place, Step, Stop }
 import ../helpers { expect_refused, expect_same }
 import ../random_forms { random_value }
-import ./corrections { corrected }
+import ./corrections { corrected, first_clash, respelling_of }
+import ./earlier_release
 import ./edits { edited }
 import ./route { Entry, Model, bare, expected_preview, fact_of, replayed, tidied }
 
@@ -118,38 +118,28 @@ pub fn try_correction(edit rng: Rng, steps: [Step], edit interview: Interview, e
   places = model.fates().keys()
   place = places[rng.below(places.size)]
   text = ["x", "y", "x", "y", "z"][rng.below(5)]
-  (after, preview, clashes) = corrected(model, steps, place, text) else {
+  change = Edit.correct(place, text)
+  mend = respelling_of(model, place, text) else {
     before = interview
-    expect interview.preview_edit(:correct(place, text)) fails _
-    expect interview.apply(:correct(place, text)) fails _
+    expect interview.preview_edit(change) fails _
+    expect interview.apply(change) fails _
     return expect_same(interview, before)
   }
 
-  if clashes.first() is some(first) {
-    expect_refused(interview, :correct(place, text), :answers_clash(first))
+  if first_clash(model, mend) is some(clash) {
+    expect_refused(interview, change, :answers_clash(clash))
 
     // Carrying on from an earlier release's save puts superseded answers to the test.
     if rng.below(2) == 0 { return }
-    interview = Interview.resume(Form(steps), with_answers_of(after, interview.memory))
+    model = earlier_release.corrected(model, steps, mend)
+    interview = Interview.resume(Form(steps), earlier_release.saved(model, interview.memory))
   } else {
-    expect interview.preview_edit(:correct(place, text)) == preview
-    interview.apply(:correct(place, text))
+    (after, preview) = corrected(model, steps, mend)
+    expect interview.preview_edit(change) == preview
+    interview.apply(change)
+    model = after
   }
 
   expect interview.value(place) == :text(text)
-  expect_agreement(interview, after)
-  model = after
-}
-
-data Saved is Json { answers: Map<Place, List<Answer>>, removed: json.RawJson }
-
-fn with_answers_of(model: Model, memory: Memory) -> Memory {
-  var saved = json.decode<Saved>(json.encode(memory))
-  for place in saved.answers.keys() {
-    saved.answers[place] = model.stored(place).map(entry => {
-      Answer { value: entry.value, context: entry.context.keys().sorted_by(fact => fact.place) }
-    })
-  }
-
-  json.decode(json.encode(saved))
+  expect_agreement(interview, model)
 }
