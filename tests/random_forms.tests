@@ -83,6 +83,8 @@ fn Maker.steps(edit self, count: Int, depth: Int) -> List<Step> {
     } else {
       steps.push(@question(@kinds[@rng.below(@kinds.size)]))
     }
+
+    if not @asked.is_empty() and @rng.below(8) == 0 { steps.push(@empty_block()) }
   }
 
   steps
@@ -134,6 +136,20 @@ fn Maker.block(edit self, depth: Int) -> Step {
       body.append(if is_behind_yes { [:when(:equals(id, :yes_no(true)), rest)] } else { rest })
       _ = @drivers.pop()
       :while_yes(id, body)
+    }
+  }
+}
+
+// A block with no steps hides no question, but the route isn't known until it's decided.
+fn Maker.empty_block(edit self) -> Step {
+  driver = copy @earlier()
+  match driver.kind {
+    :number(_, _) if @has_one_answer(driver) => :times(driver.id, [])
+    :list | :many_of(_) if @has_one_answer(driver) => :for_each(driver.id, [])
+    else => if @rng.below(2) == 0 {
+      :when(@condition(1), [])
+    } else {
+      :either(@condition(1), [], [])
     }
   }
 }

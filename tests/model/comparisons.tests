@@ -19,7 +19,7 @@ fn offer_at(stop: Stop) -> Entry? {
 
 pub fn expect_agreement(interview: Interview, model: Model) {
   expect interview.stops().map(stop => stop.place) == model.visits.map(visit => visit.place)
-  expect interview.is_route_known() == model.doubts.is_empty()
+  expect interview.is_route_known() == model.is_route_known
   expect interview.next()?.place == model.next()
   for index, stop in interview.stops() {
     visit = model.visits[index]
@@ -39,7 +39,7 @@ pub fn expect_agreement(interview: Interview, model: Model) {
   }
 
   if model.next() is none {
-    expect model.doubts.is_empty() and interview.submit() == model.visits.map(fact_of)
+    expect model.is_route_known and interview.submit() == model.visits.map(fact_of)
   } else {
     expect interview.submit() fails _
   }

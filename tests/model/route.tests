@@ -26,6 +26,7 @@ pub data Model {
   removals: List<Removal> = [],
   visits: List<Visit> = [],
   doubts: List<Doubt> = [],
+  is_route_known: Bool = true,  // An undecided block that has no steps leaves no doubt in the list.
   laps: List<List<Round>> = [],  // The path of each round of a `while_yes` that's on the route.
   loops: List<Loop> = [],
   homes: Map<Text, List<Loop>> = Map(),  // The sections around each question.
@@ -124,6 +125,7 @@ fn Model.go_round(edit self, id: Str, body: [Step], section: Str, path: List<Rou
 }
 
 fn Model.doubt(edit self, steps: [Step], path: [Round], done_rounds: Int = 0) {
+  @is_route_known = false
   for step in steps {
     match step {
       :ask(question) => @doubts.push(Doubt { id: question.id, path, done_rounds })
@@ -272,7 +274,7 @@ pub fn expected_preview(
   after: Model,
   changed: [Place],
 ) -> Preview {
-  var preview = Preview { next: after.next(), is_route_known: after.doubts.is_empty() }
+  var preview = Preview { next: after.next(), is_route_known: after.is_route_known }
   for place, fate in after.fates() {
     was = old_fates.get(place)
     is_same_context = before.visit_at(place)?.context == after.visit_at(place)?.context
