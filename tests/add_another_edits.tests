@@ -1,6 +1,5 @@
-import json
 import ../retrace { Condition, Fact, Form, Interview, Place, Preview, Value, ask, at }
-import ./helpers { expect_refused, expect_same, outline, reply, say, submitted, texts }
+import ./helpers { expect_refused, expect_same, outline, reply, resumed, say, submitted, texts }
 
 const more = at("more")
 
@@ -51,12 +50,12 @@ test "later people move up when one is removed, and down when they're put back" 
   interview.confirm(at("rent"))
   expect interview.submit().size == 11
 
-  var resumed = Interview.resume(household_form(), json.decode(json.encode(interview.memory)))
-  expect resumed.preview_edit(:put_back(more))
+  interview = resumed(household_form(), interview)
+  expect interview.preview_edit(:put_back(more))
     == Preview { restored: round_of("2") + [at("rent")], next: none, is_route_known: true }
 
-  resumed.apply(:put_back(more))
-  expect resumed.submit() == household().submit() and resumed.submit().size == 14
+  interview.apply(:put_back(more))
+  expect interview.submit() == household().submit() and interview.submit().size == 14
 }
 
 test "an offer's context shows that someone has been removed" {

@@ -2,7 +2,9 @@
 
 import json
 import ../retrace { Edit, Form, Interview, Preview, Step, Value, ask, at }
-import ./helpers { expect_refused, expect_same, numbers, outline, reply, say, submitted, texts }
+import ./helpers {
+  expect_refused, expect_same, numbers, outline, reply, say, submitted, texts, values_at,
+}
 
 const mend_employer = Edit.correct(at("employer"), "Acme Ltd")
 
@@ -36,10 +38,6 @@ fn superseded_job(other_pay: Int = 200) -> Interview {
   Interview.resume(job_form(), json.decode(saved))
 }
 
-fn values_at(interview: Interview, id: Str) -> List<Value> {
-  interview.stored(at(id)).map(answer => answer.value)
-}
-
 fn pay_form() -> Form {
   Form([
     ask("employer", "", :text),
@@ -60,8 +58,8 @@ test "a correction is refused until the answers under both spellings are equal" 
   interview.answer(at("bonus"), :number(5))
   interview.apply(mend_acne)
   expect submitted(interview) == "employer=Acme pay=100 bonus=5"
-  expect values_at(interview, "pay") == numbers([100])
-  expect values_at(interview, "bonus") == numbers([5])
+  expect values_at(interview, at("pay")) == numbers([100])
+  expect values_at(interview, at("bonus")) == numbers([5])
 }
 
 test "a correction is refused if it would bury a dormant answer" {
@@ -114,12 +112,12 @@ test "a save with a superseded answer loads, and can be corrected again" {
   form = Form([ask("employer", "", :text), ask("pay", "", :number(0, 999), ["employer"])])
   var interview = Interview.resume(form, json.decode(saved))
   expect submitted(interview) == "employer=Acme pay=200"
-  expect values_at(interview, "pay") == numbers([200, 100])
+  expect values_at(interview, at("pay")) == numbers([200, 100])
 
   expect interview.preview_edit(mend_employer) == Preview { next: none, is_route_known: true }
   interview.apply(mend_employer)
   expect submitted(interview) == "employer=Acme Ltd pay=200"
-  expect values_at(interview, "pay") == numbers([200, 100])
+  expect values_at(interview, at("pay")) == numbers([200, 100])
 }
 
 test "a superseded answer doesn't clash with one under the other spelling" {
@@ -130,7 +128,7 @@ test "a superseded answer doesn't clash with one under the other spelling" {
   say(edit interview, [("employer", typed)])
   interview.apply(:correct(at("employer"), corrected))
   expect submitted(interview) == "year=2025 employer={corrected} pay=100 bonus=5"
-  expect values_at(interview, "pay") == numbers([100, 200])
+  expect values_at(interview, at("pay")) == numbers([100, 200])
 }
 
 test "a superseded answer isn't offered in place of the one that prevailed" {
@@ -209,5 +207,5 @@ test "a text's circumstances leave out other rounds, and what a skipped question
   }
 
   interview.apply(:correct(at("city", ["2"]), "Paris"))
-  expect values_at(interview, "fare") == texts(["high", "low"])
+  expect values_at(interview, at("fare")) == texts(["high", "low"])
 }

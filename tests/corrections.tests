@@ -1,6 +1,6 @@
 import json
 import ../retrace { Answer, Edit, Fact, Form, Interview, Preview, Value, ask, at }
-import ./helpers { expect_refused, expect_same, outline, reply, say, submitted, texts }
+import ./helpers { expect_refused, expect_same, outline, reply, resumed, say, submitted, texts }
 
 const mend_employer = Edit.correct(at("employer"), "Acme Ltd")
 const no_news = Preview { next: none, is_route_known: true }
@@ -39,9 +39,7 @@ test "a correction leaves later answers standing, and another question's text al
   var interview = job()
   expect interview.preview_edit(mend_employer) == no_news
   interview.apply(mend_employer)
-  if each(false, true) {
-    interview = Interview.resume(job_form(), json.decode(json.encode(interview.memory)))
-  }
+  if each(false, true) { interview = resumed(job_form(), interview) }
 
   expect submitted(interview) == "employer=Acme Ltd pay=100 bonus=5 insurer=Acme Ldt"
   context: List<Fact> = [fact("employer", :text("Acme Ltd")), fact("pay", :number(100))]

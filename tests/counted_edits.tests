@@ -1,6 +1,7 @@
-import json
 import ../retrace { Form, Interview, Preview, Step, ask, at }
-import ./helpers { expect_refused, expect_same, numbers, outline, reply, submitted, texts }
+import ./helpers {
+  expect_refused, expect_same, numbers, outline, reply, resumed, submitted, texts, values_at,
+}
 
 const people = at("people")
 
@@ -144,7 +145,7 @@ test "only the standing count changes, and an edit is refused if none stands" {
 
   interview.confirm(people)
   interview.apply(:remove(people, 1))
-  expect interview.stored(people).map(answer => answer.value) == numbers([2, 1])
+  expect values_at(interview, people) == numbers([2, 1])
 }
 
 test "a round that's put back follows the last one if there are now too few" {
@@ -166,11 +167,10 @@ test "a removed round is saved, and is neither offered nor on hold" {
   expect interview.fates().get(at("name", ["2"])) == :on_hold
   expect interview.fates().get(at("name", ["removed #1"])) == :dormant
 
-  saved = json.encode(interview.memory)
-  var resumed = Interview.resume(by_day([ask("name", "", :text)]), json.decode(saved))
-  resumed.confirm(people)
-  resumed.apply(:put_back(people))
-  expect outline(resumed) == "day=Sun people=4 name[1]=Ann name[2]=Bob name[3]=Cy name[4]?"
+  interview = resumed(by_day([ask("name", "", :text)]), interview)
+  interview.confirm(people)
+  interview.apply(:put_back(people))
+  expect outline(interview) == "day=Sun people=4 name[1]=Ann name[2]=Bob name[3]=Cy name[4]?"
 }
 
 test "an item that's named like a removed round isn't one" {

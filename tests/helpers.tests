@@ -1,5 +1,6 @@
 import json
-import ../retrace { Edit, EditRefusal, Interview, Place, Value, at }
+import random { Rng }
+import ../retrace { Edit, EditRefusal, Form, Interview, Place, Stop, Value, at }
 
 // Answers questions that aren't in a repeated section with texts.
 pub fn say(edit interview: Interview, answers: [(Str, Str)]) {
@@ -33,6 +34,28 @@ pub fn reply(edit interview: Interview, values: [Value]) {
 pub fn numbers(values: [Int]) -> List<Value> { values.map(value => Value.number(value)) }
 
 pub fn texts(values: [Str]) -> List<Value> { values.map(value => Value.text(value)) }
+
+// Returns the values that are stored for a place, from every context.
+pub fn values_at(interview: Interview, place: Place) -> List<Value> {
+  interview.stored(place).map(answer => answer.value)
+}
+
+// Saves an interview as JSON, and carries on from that under a form.
+pub fn resumed(take form: Form, interview: Interview) -> Interview {
+  Interview.resume(form, json.decode(json.encode(interview.memory)))
+}
+
+// Picks any question that can be answered now.
+pub fn random_open_stop(edit rng: Rng, interview: Interview) -> Stop {
+  open = interview.stops().filter(stop => stop.status != :waiting)
+  open[rng.below(open.size)]
+}
+
+// Usually picks the next question, so that the interview gets somewhere.
+pub fn likely_stop(edit rng: Rng, interview: Interview, stray_one_in: Int = 3) -> Stop {
+  if interview.next() is some(next) and rng.below(stray_one_in) > 0 { return next }
+  random_open_stop(edit rng, interview)
+}
 
 // `==` ignores the order of the stored places, which `fates` and the saved JSON show.
 pub fn expect_same(interview: Interview, other: Interview) {

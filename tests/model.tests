@@ -1,15 +1,11 @@
 // Compares interviews on random forms with the slow model in model/.
 
-import json
 import random
-import ../retrace { Form, Interview, Step }
+import ../retrace { Form, Interview }
+import ./helpers { random_open_stop, resumed }
 import ./model/comparisons { expect_agreement, take_turn, try_correction, try_edit }
 import ./model/route { Model, replayed }
 import ./random_forms { random_household, random_steps, random_texts, random_value }
-
-fn reloaded(steps: [Step], interview: Interview) -> Interview {
-  Interview.resume(Form(steps), json.decode(json.encode(interview.memory)))
-}
 
 test "an interview agrees with the model, whatever is answered, changed or confirmed" (seed: u32) {
   set_time_limit(120s)
@@ -34,11 +30,11 @@ test "an interview agrees with the model, as it's saved and resumed under revise
   var rng = random.new(Int(seed) + 1), interview = Interview(Form([])), model = Model {}
   for version in [0, 1, 2, 0] {
     steps = random_steps(seed, version)
-    interview = reloaded(steps, interview)
+    interview = resumed(Form(steps), interview)
     model = replayed(steps, model.log)
     expect_agreement(interview, model)
     for _ in 0..12 { take_turn(edit rng, steps, edit interview, edit model) }
-    expect reloaded(steps, interview) == interview
+    expect resumed(Form(steps), interview) == interview
   }
 }
 
@@ -60,7 +56,7 @@ test "edits agree with the model, as the interview is saved and resumed under re
   var rng = random.new(Int(seed) + 1), interview = Interview(Form([])), model = Model {}
   for version in [0, 1, 2, 0] {
     steps = random_steps(seed, version)
-    interview = reloaded(steps, interview)
+    interview = resumed(Form(steps), interview)
     model = replayed(steps, model.log, model.removals)
     expect_agreement(interview, model)
     for _ in 0..12 {
@@ -75,7 +71,7 @@ test "corrections agree with the model, among other edits and under revised form
   var rng = random.new(Int(seed) + 1), interview = Interview(Form([])), model = Model {}
   for version in [0, 0, 1, 0] {
     steps = random_texts(seed, version)
-    interview = reloaded(steps, interview)
+    interview = resumed(Form(steps), interview)
     model = replayed(steps, model.log, model.removals)
     expect_agreement(interview, model)
     for _ in 0..3 {
@@ -90,8 +86,7 @@ test "any answer can be changed and changed back, at any point" (seed: u32) {
   set_time_limit(120s)
   var rng = random.new(Int(seed) + 1), interview = Interview(Form(random_steps(seed)))
   for _ in 0..40 {
-    open = interview.stops().filter(stop => stop.status != :waiting)
-    stop = open[rng.below(open.size)]
+    stop = random_open_stop(edit rng, interview)
     if stop.status is :stands(original) {
       before = interview
       interview.answer(stop.place, random_value(edit rng, stop.question.kind))

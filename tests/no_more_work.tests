@@ -1,8 +1,9 @@
 // Checks that a correction never costs an answer, now or when other circumstances return, by
 // comparing an interview with a twin that keeps the old spelling.
 
-import random { Rng }
-import ../retrace { Condition, Form, Interview, Place, Step, Stop, Value }
+import random
+import ../retrace { Condition, Form, Interview, Step, Value }
+import ./helpers { likely_stop, values_at }
 import ./random_forms { random_texts, random_value }
 
 fn is_tested(id: Str, steps: [Step]) -> Bool {
@@ -22,16 +23,6 @@ fn names(condition: Condition, id: Str) -> Bool {
   }
 }
 
-fn random_stop(edit rng: Rng, interview: Interview) -> Stop {
-  if interview.next() is some(next) and rng.below(3) > 0 { return next }
-  open = interview.stops().filter(stop => stop.status != :waiting)
-  open[rng.below(open.size)]
-}
-
-fn values_at(interview: Interview, place: Place) -> Set<Value> {
-  Set.of(interview.stored(place).map(answer => answer.value))
-}
-
 test "unless a condition looks, all that would stand without a correction stands with it" (
   seed: u32,
 ) {
@@ -39,7 +30,7 @@ test "unless a condition looks, all that would stand without a correction stands
   steps = random_texts(seed)
   var rng = random.new(Int(seed) + 1), twin = Interview(Form(steps))
   for _ in 0..150 {
-    stop = random_stop(edit rng, twin)
+    stop = likely_stop(edit rng, twin)
     twin.answer(stop.place, random_value(edit rng, stop.question.kind))
   }
 
@@ -61,7 +52,7 @@ test "unless a condition looks, all that would stand without a correction stands
   }
 
   for place, _ in twin.fates() {
-    expect place == mended or values_at(interview, place) == values_at(twin, place)
+    expect place == mended or Set.of(values_at(interview, place)) == Set.of(values_at(twin, place))
   }
 
   for _ in 0..60 {
@@ -73,7 +64,7 @@ test "unless a condition looks, all that would stand without a correction stands
     }
 
     // Typing the other spelling would be a change for the twin alone.
-    stop = random_stop(edit rng, twin)
+    stop = likely_stop(edit rng, twin)
     if stop.place == mended and stop.status is :stands(_) { continue }
     value = if stop.place == mended {
       Value.text("z")

@@ -3,6 +3,7 @@
 
 import random { Rng }
 import ../retrace { Edit, Fact, Form, Interview, Place, Step, Value, ask, at }
+import ./helpers { likely_stop }
 
 type Style = counted | add_another | listed
 
@@ -75,13 +76,7 @@ fn Roster.follow(edit self, change: Edit, rounds_on_route: Int) {
 const names: List<Text> = ["a", "b", "c", "d", "e"]
 
 fn answer_something(edit rng: Rng, edit interview: Interview, edit roster: Roster) {
-  open = interview.stops().filter(stop => stop.status != :waiting)
-  stop = copy if interview.next() is some(next) and rng.below(6) > 0 {
-    next
-  } else {
-    open[rng.below(open.size)]
-  }
-
+  stop = likely_stop(edit rng, interview, stray_one_in: 6)
   value: Value = match stop.question.kind {
     :text => :text(roster.label(stop.place))
     :number(low, high) => :number(low + rng.below(high - low + 1))

@@ -1,6 +1,6 @@
 import json
 import ../retrace { Context, Form, Interview, Memory, Value, ask, at }
-import ./helpers { outline, say }
+import ./helpers { outline, resumed, say }
 
 fn first_version() -> Form {
   Form([
@@ -19,10 +19,10 @@ fn under_way() -> Interview {
 }
 
 test "a saved interview resumes exactly, dormant answers and all" {
-  var resumed = Interview.resume(first_version(), json.decode(json.encode(under_way().memory)))
-  expect resumed == under_way()
-  say(edit resumed, [("plan", "team")])
-  expect outline(resumed) == "country=FR plan=team seats=5 price=9"
+  var interview = resumed(first_version(), under_way())
+  expect interview == under_way()
+  say(edit interview, [("plan", "team")])
+  expect outline(interview) == "country=FR plan=team seats=5 price=9"
 }
 
 test "what was saved in the first release can still be read" {
@@ -75,8 +75,8 @@ test "odd names of rounds and the largest numbers are saved exactly" {
   interview.answer(at("toys", [name]), :number(1))
   interview.answer(at("cost", [name, "1"]), cost)
 
-  resumed = Interview.resume(pets_form(), json.decode(json.encode(interview.memory)))
-  expect resumed == interview and resumed.value(at("cost", [name, "1"])) == cost
+  later = resumed(pets_form(), interview)
+  expect later == interview and later.value(at("cost", [name, "1"])) == cost
 }
 
 test "other JSON isn't mistaken for an empty memory" {

@@ -1,9 +1,8 @@
 // README.md's check for a reply or an edit from a screen that's out of date.
 
-import json
 import random { Rng }
 import ../retrace { Edit, Form, Interview, Place, Step, Value, ask, at }
-import ./helpers { numbers, reply, say, submitted, texts }
+import ./helpers { numbers, reply, resumed, say, submitted, texts, values_at }
 import ./random_forms { random_texts, random_value }
 
 // What a caller sends along with a question.
@@ -15,10 +14,6 @@ fn show(interview: Interview, place: Place) -> Screen {
 
 fn Screen.is_current(self, interview: Interview) -> Bool { interview.stamp(@place) == @stamp }
 
-fn resumed(steps: [Step], interview: Interview) -> Interview {
-  Interview.resume(Form(steps), json.decode(json.encode(interview.memory)))
-}
-
 test "a screen is out of date while someone else has its round" {
   steps: List<Step> = [
     ask("people", "", :number(0, 9)),
@@ -28,7 +23,7 @@ test "a screen is out of date while someone else has its round" {
   var interview = Interview(Form(steps))
   reply(edit interview, numbers([3]) + texts(["Ann", "none", "Bob", "pollen", "Cy", "peanuts"]))
   screen = show(interview, at("allergy", ["2"]))
-  interview = resumed(steps, interview)
+  interview = resumed(Form(steps), interview)
   expect screen.is_current(interview)
 
   interview.apply(:remove(at("people"), 1))
@@ -64,7 +59,7 @@ test "a screen is out of date while its question has another answer" {
 
 test "a screen is out of date if a revised form changes its question's context" {
   interview = job()
-  revised = resumed(pay_steps(bonus_depends_on: []), interview)
+  revised = resumed(Form(pay_steps(bonus_depends_on: [])), interview)
   expect not show(interview, at("bonus")).is_current(revised)
   expect show(interview, at("pay")).is_current(revised)
 }
@@ -76,7 +71,7 @@ test "a screen is out of date if a revised form changes the answer that it offer
   say(edit interview, [("employer", "Initech")])
   var steps = pay_steps()
   steps[1] = ask("pay", "", :number(0, 199), depends_on: ["employer"])
-  expect not show(interview, at("pay")).is_current(resumed(steps, interview))
+  expect not show(interview, at("pay")).is_current(resumed(Form(steps), interview))
 }
 
 test "a screen for a section has no question, and goes by the saved progress" {
@@ -157,10 +152,9 @@ fn use_another_tab(edit rng: Rng, edit interview: Interview) {
 }
 
 // A revision may sort a list's items, by making it a `many_of`.
-fn values_at(interview: Interview, place: Place) -> List<Value> {
-  interview.stored(place).map(answer => {
-    if answer.value is :items(items) { :items(items.sorted()) } else { answer.value }
-  })
+fn sorted_values_at(interview: Interview, place: Place) -> List<Value> {
+  values_at(interview, place)
+    .map(value => if value is :items(items) { :items(items.sorted()) } else { value })
 }
 
 test "whatever passes the check does just what it would have done when it was shown" (seed: u32) {
@@ -171,7 +165,7 @@ test "whatever passes the check does just what it would have done when it was sh
     (place, messages) = random_screen(edit rng, interview)
     shown = interview
     screen = show(shown, place)
-    expect screen.is_current(resumed(steps, shown))
+    expect screen.is_current(resumed(Form(steps), shown))
 
     use_another_tab(edit rng, edit interview)
     if screen.is_current(interview) {
@@ -195,7 +189,7 @@ test "under a revised form, a reply that passes the check lands on the answer th
       if message is :apply(change) and change is not :correct(_, _) { continue }
       late = message.sent_to(revised) else continue
       prompt = message.sent_to(interview) else continue
-      expect values_at(late, place) == values_at(prompt, place)
+      expect sorted_values_at(late, place) == sorted_values_at(prompt, place)
     }
   }
 }

@@ -3,7 +3,7 @@
 import json
 import random
 import ../retrace { Fact, Form, Interview, Place, Preview, Step, Stop, ask, at }
-import ./helpers { outline, submitted }
+import ./helpers { outline, random_open_stop, submitted }
 import ./random_forms { random_steps, random_value }
 
 fn kinds() -> Step {
@@ -230,8 +230,7 @@ test "everyone is asked just what they'd be asked alone, whatever the others say
   var rng = random.new(Int(seed) + 1), alone = List.filled(names.size, Interview(Form(steps)))
   for _ in 0..40 {
     person = rng.below(names.size)
-    open = alone[person].stops().filter(stop => stop.status != :waiting)
-    stop = open[rng.below(open.size)]
+    stop = random_open_stop(edit rng, alone[person])
     value = random_value(edit rng, stop.question.kind)
     alone[person].answer(stop.place, value)
     together.answer(in_round(names[person], stop.place), value)

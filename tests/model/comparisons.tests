@@ -2,7 +2,7 @@
 
 import random { Rng }
 import ../../retrace { Answer, Edit, Form, Interview, Place, Step, Stop }
-import ../helpers { expect_refused, expect_same }
+import ../helpers { expect_refused, expect_same, likely_stop }
 import ../random_forms { random_value }
 import ./corrections { corrected, first_clash, respelling_of }
 import ./earlier_release
@@ -47,14 +47,7 @@ pub fn expect_agreement(interview: Interview, model: Model) {
 
 // Answers, changes or confirms something, in both the interview and the model.
 pub fn take_turn(edit rng: Rng, steps: [Step], edit interview: Interview, edit model: Model) {
-  // The next question is never waiting, and any other that isn't can be answered too.
-  open = interview.stops().filter(stop => stop.status != :waiting)
-  stop = copy if interview.next() is some(next) and rng.below(3) > 0 {
-    next
-  } else {
-    open[rng.below(open.size)]
-  }
-
+  stop = likely_stop(edit rng, interview)
   var value = random_value(edit rng, stop.question.kind)
   is_confirming = stop.status is :needs_confirming(_) and rng.below(2) == 0
   if is_confirming and stop.status is :needs_confirming(offer) { value = offer.value }
