@@ -5,6 +5,7 @@ import ../retrace { Edit, Form, Interview, Preview, Step, Value, ask, at }
 import ./helpers {
   expect_refused, expect_same, numbers, outline, reply, say, submitted, texts, values_at,
 }
+import ./samples { address_form, pay_steps, pension_form, roles_form }
 
 const mend_employer = Edit.correct(at("employer"), "Acme Ltd")
 
@@ -38,18 +39,10 @@ fn superseded_job(other_pay: Int = 200) -> Interview {
   Interview.resume(job_form(), json.decode(saved))
 }
 
-fn pay_form() -> Form {
-  Form([
-    ask("employer", "", :text),
-    ask("pay", "", :number(0, 999), depends_on: ["employer"]),
-    ask("bonus", "", :number(0, 999), depends_on: ["pay"]),
-  ])
-}
-
 const mend_acne = Edit.correct(at("employer"), "Acme")
 
 test "a correction is refused until the answers under both spellings are equal" {
-  var interview = Interview(pay_form())
+  var interview = Interview(Form(pay_steps()))
   reply(edit interview, texts(["Acme"]) + numbers([100, 5]))
   say(edit interview, [("employer", "Acne")])
   reply(edit interview, numbers([100, 7]))
@@ -63,12 +56,7 @@ test "a correction is refused until the answers under both spellings are equal" 
 }
 
 test "a correction is refused if it would bury a dormant answer" {
-  var interview = Interview(Form([
-    ask("employer", "", :text),
-    ask("pension", "", :yes_no),
-    :when(:equals("pension", :yes_no(true)), [ask("scheme", "", :text, depends_on: ["employer"])]),
-  ]))
-
+  var interview = Interview(pension_form())
   reply(edit interview, [:text("Acme"), :yes_no(true), :text("Gold")])
   say(edit interview, [("employer", "Acne"), ("scheme", "Silver")])
   interview.answer(at("pension"), :yes_no(false))
@@ -80,12 +68,7 @@ test "a correction is refused if it would bury a dormant answer" {
 }
 
 test "a correction is refused if it would bury an answer of a removed round" {
-  var interview = Interview(Form([
-    ask("employer", "", :text),
-    ask("roles", "", :number(0, 9)),
-    :times("roles", [ask("role", "", :text, depends_on: ["employer"])]),
-  ]))
-
+  var interview = Interview(roles_form())
   reply(edit interview, [:text("Acme"), :number(1), :text("cook")])
   say(edit interview, [("employer", "Acne")])
   reply(edit interview, texts(["chef"]))
@@ -109,8 +92,7 @@ test "a save with a superseded answer loads, and can be corrected again" {
       "removed":[]}
     """
 
-  form = Form([ask("employer", "", :text), ask("pay", "", :number(0, 999), ["employer"])])
-  var interview = Interview.resume(form, json.decode(saved))
+  var interview = Interview.resume(Form(pay_steps()[..2]), json.decode(saved))
   expect submitted(interview) == "employer=Acme pay=200"
   expect values_at(interview, at("pay")) == numbers([200, 100])
 
@@ -169,12 +151,7 @@ test "answers that were only given under the new spelling stand again" {
 
 // Of two equally near answers, the later is offered. So it matters which of two equal ones is kept.
 test "of two equal answers, the one that would have stood in those circumstances keeps its turn" {
-  var interview = Interview(Form([
-    ask("country", "", :one_of(["France", "US"])),
-    ask("city", "", :text, depends_on: ["country"]),
-    ask("street", "", :text, depends_on: ["city"]),
-  ]))
-
+  var interview = Interview(address_form())
   reply(edit interview, texts(["France", "Pariss", "Rue Cler"]))
   say(edit interview, [("city", "Lyon"), ("street", "Rue Amelie")])
   say(edit interview, [("city", "Paris"), ("street", "Rue Cler")])

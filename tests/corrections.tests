@@ -1,20 +1,14 @@
 import json
 import ../retrace { Answer, Edit, Fact, Form, Interview, Preview, Value, ask, at }
 import ./helpers { expect_refused, expect_same, outline, reply, resumed, say, submitted, texts }
+import ./samples { address_form, pay_steps, pension_form, roles_form }
 
 const mend_employer = Edit.correct(at("employer"), "Acme Ltd")
 const no_news = Preview { next: none, is_route_known: true }
 
 fn fact(id: Str, value: Value) -> Fact { Fact { place: at(id), value } }
 
-fn job_form() -> Form {
-  Form([
-    ask("employer", "", :text),
-    ask("pay", "", :number(0, 999), depends_on: ["employer"]),
-    ask("bonus", "", :number(0, 999), depends_on: ["pay"]),
-    ask("insurer", "", :text),
-  ])
-}
+fn job_form() -> Form { Form(pay_steps() + [ask("insurer", "", :text)]) }
 
 fn job() -> Interview {
   var interview = Interview(job_form())
@@ -24,12 +18,7 @@ fn job() -> Interview {
 
 // The address was given for France, and the country has just been changed.
 fn emigrant() -> Interview {
-  var interview = Interview(Form([
-    ask("country", "", :one_of(["France", "US"])),
-    ask("city", "", :text, depends_on: ["country"]),
-    ask("street", "", :text, depends_on: ["city"]),
-  ]))
-
+  var interview = Interview(address_form())
   reply(edit interview, texts(["France", "Pariss", "Rue Cler"]))
   say(edit interview, [("country", "US")])
   interview
@@ -54,12 +43,7 @@ test "answering with another spelling is still a change of circumstances" {
 }
 
 test "a correction reaches the contexts of dormant answers" {
-  var interview = Interview(Form([
-    ask("employer", "", :text),
-    ask("pension", "", :yes_no),
-    :when(:equals("pension", :yes_no(true)), [ask("scheme", "", :text, depends_on: ["employer"])]),
-  ]))
-
+  var interview = Interview(pension_form())
   reply(edit interview, [:text("Acme Ldt"), :yes_no(true), :text("Gold")])
   interview.answer(at("pension"), :yes_no(false))
   interview.apply(mend_employer)
@@ -115,12 +99,7 @@ test "a correction keeps to its own round, and reaches the contexts from before 
 }
 
 test "a correction reaches the contexts of a removed round's answers" {
-  var interview = Interview(Form([
-    ask("employer", "", :text),
-    ask("roles", "", :number(0, 9)),
-    :times("roles", [ask("role", "", :text, depends_on: ["employer"])]),
-  ]))
-
+  var interview = Interview(roles_form())
   reply(edit interview, [:text("Acme Ldt"), :number(1), :text("cook")])
   interview.apply(:remove(at("roles"), 1))
   expect interview.preview_edit(mend_employer) == no_news

@@ -2,18 +2,13 @@
 
 import ../retrace { Form, Interview, Preview, ask, at }
 import ./helpers { expect_refused, expect_same, numbers, outline, reply, submitted, texts }
+import ./samples { asked_before_each, yearly }
 
 const year = at("year")
 const people = at("people")
 
 test "a round whose own yes/no doesn't stand is put back with its old no on offer" {
-  var interview = Interview(Form([
-    ask("year", "", :number(2025, 2026)),
-    :while_yes("more", [ask("name", "", :text), ask("more", "", :yes_no, depends_on: ["year"])]),
-  ]))
-
-  reply(edit interview, [:number(2025), :text("Ann"), :yes_no(true), :text("Bob"), :yes_no(true)])
-  reply(edit interview, [:text("Cy"), :yes_no(false)])
+  var interview = yearly(["Ann", "Bob", "Cy"])
   interview.apply(:remove(at("more"), 3))
   interview.answer(at("more", ["2"]), :yes_no(true))
   reply(edit interview, [:text("Di"), :yes_no(false)])
@@ -31,14 +26,7 @@ test "a round whose own yes/no doesn't stand is put back with its old no on offe
 }
 
 test "where the yes/no comes first, removing the closing round gives its no to the person before" {
-  var interview = Interview(Form([
-    :while_yes("add", [
-      ask("add", "", :yes_no),
-      :when(:equals("add", :yes_no(true)), [ask("name", "", :text)]),
-    ]),
-  ]))
-
-  reply(edit interview, [:yes_no(true), :text("Ann"), :yes_no(true), :text("Bob"), :yes_no(false)])
+  var interview = asked_before_each()
   before = interview
   expect interview.preview_edit(:remove(at("add"), 3)) == Preview {
     taken_away: [at("add", ["3"])],

@@ -3,24 +3,10 @@
 import random
 import ../retrace { Condition, Form, Interview, Step, Stop, Value, ask, at }
 import ./helpers { expect_refused, outline, reply, submitted }
+import ./samples { asked_before_each, yearly }
 
 const more = at("more")
 const year = at("year")
-
-// The form is finished for 2025, and each yes/no needs confirming in another year.
-fn yearly(names: [Text]) -> Interview {
-  var interview = Interview(Form([
-    ask("year", "", :number(2025, 2027)),
-    :while_yes("more", [ask("name", "", :text), ask("more", "", :yes_no, depends_on: ["year"])]),
-  ]))
-
-  interview.answer(year, :number(2025))
-  for index, name in names {
-    reply(edit interview, [:text(name), :yes_no(index + 1 < names.size)])
-  }
-
-  interview
-}
 
 test "someone can't be put back ahead of an earlier person who's on hold" {
   var interview = yearly(["Ann", "Bob", "Cy"])
@@ -78,11 +64,7 @@ const add = at("add")
 const is_adding = Condition.equals("add", :yes_no(true))
 
 test "someone can't be put back with a no that would leave them out" {
-  var interview = Interview(Form([
-    :while_yes("add", [ask("add", "", :yes_no), :when(is_adding, [ask("name", "", :text)])]),
-  ]))
-
-  reply(edit interview, [:yes_no(true), :text("Ann"), :yes_no(true), :text("Bob"), :yes_no(false)])
+  var interview = asked_before_each()
   interview.apply(:remove(add, 2))
   interview.answer(at("add", ["1"]), :yes_no(false))
   expect_refused(interview, :put_back(add), :would_go_dormant(add))

@@ -4,6 +4,7 @@ import random { Rng }
 import ../retrace { Edit, Form, Interview, Place, Step, Value, ask, at }
 import ./helpers { numbers, reply, resumed, say, submitted, texts, values_at }
 import ./random_forms { random_texts, random_value }
+import ./samples { pay_steps }
 
 // What a caller sends along with a question.
 data Screen { place: Place, stamp: Text }
@@ -32,14 +33,6 @@ test "a screen is out of date while someone else has its round" {
     == "people=2 name[1]=Bob allergy[1]=pollen name[2]=Cy allergy[2]=peanuts"
   interview.apply(:put_back(at("people")))
   expect screen.is_current(interview)
-}
-
-fn pay_steps(bonus_depends_on: List<Text> = ["pay"]) -> List<Step> {
-  [
-    ask("employer", "", :text),
-    ask("pay", "", :number(0, 999), depends_on: ["employer"]),
-    ask("bonus", "", :number(0, 999), bonus_depends_on),
-  ]
 }
 
 fn job() -> Interview {
