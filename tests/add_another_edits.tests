@@ -1,31 +1,11 @@
-import ../retrace { Condition, Fact, Form, Interview, Place, Preview, Value, ask, at }
+// Removing a round of an "add another" section, and putting it back. When putting back is refused
+// is tested in putting_back.tests.
+
+import ../retrace { Fact, Form, Interview, Place, Preview, ask, at }
 import ./helpers { expect_refused, expect_same, outline, reply, resumed, say, submitted, texts }
+import ./samples { household, household_form, person, sunday_guests }
 
 const more = at("more")
-
-fn household_form(more_depends_on: List<Text> = []) -> Form {
-  Form([
-    :while_yes("more", [
-      ask("name", "", :text),
-      ask("born", "", :number(1900, 2100), depends_on: ["name"]),
-      ask("more", "", :yes_no, more_depends_on),
-    ]),
-    ask("rent", "", :text, depends_on: ["name"]),
-    ask("phone", "", :text),
-  ])
-}
-
-fn person(name: Str, born: Int, is_more: Bool) -> List<Value> {
-  [:text(name), :number(born), :yes_no(is_more)]
-}
-
-fn household(more_depends_on: List<Text> = []) -> Interview {
-  var interview = Interview(household_form(more_depends_on))
-  reply(edit interview, person("Ann", 1970, true) + person("Bob", 1980, true))
-  reply(edit interview, person("Cy", 1990, true) + person("Di", 2000, false))
-  reply(edit interview, texts(["900", "555"]))
-  interview
-}
 
 const ann = "name[1]=Ann born[1]=1970 more[1]=yes"
 const ann_and_bob = "{ann} name[2]=Bob born[2]=1980 more[2]=yes"
@@ -113,7 +93,6 @@ test "anyone can be removed and put straight back, however the section ends" {
 test "a round that isn't on the route can't be removed, and nor can the only one" {
   var interview = household()
   expect_refused(interview, :remove(more, each(0, 5)), :no_such_round(more))
-  expect_refused(interview, :put_back(more), :nothing_to_put_back(more))
   expect_refused(interview, :remove(at("more", ["2"]), 2), :no_such_section(at("more", ["2"])))
   interview.answer(at("more", ["1"]), :yes_no(false))
   expect_refused(interview, :remove(more, 1), :only_round(more))
@@ -141,72 +120,8 @@ test "someone who's put back in front of people on hold says yes" {
       + "name[5]=Ed born[5]=2010 more[5]=no rent~900 phone=555"
 }
 
-test "someone can't take a lower number while that round is on hold" {
-  var interview = household(["name"])
-  interview.apply(:remove(more, 4))
-  interview.answer(at("name", [each("1", "2")]), :text("Jo"))
-  expect_refused(interview, :put_back(more), :rounds_on_hold(more))
-}
-
-test "someone can't take the number of an empty round while a later one is on hold" {
-  var interview = household(["name"])
-  interview.apply(:remove(more, 4))
-
-  // An empty round is removed from the end, and put back in front of Bob.
-  interview.answer(at("more", ["3"]), :yes_no(true))
-  interview.apply(:remove(more, 4))
-  interview.answer(at("more", ["1"]), :yes_no(false))
-  interview.apply(:put_back(more))
-  interview.answer(at("name", ["1"]), :text("Jo"))
-  expect interview.fates().get(at("name", ["2"])) is none
-  expect_refused(interview, :put_back(more), :rounds_on_hold(more))
-}
-
-test "a round can't be put back while the yes before it has to wait" {
-  var interview = household(["born"])
-  interview.apply(:remove(more, 4))
-  interview.answer(at("name", ["3"]), :text("Si"))
-  expect_refused(interview, :put_back(more), :cannot_say_yes(more))
-}
-
-// A branch that's taken on Sundays is around the section, all of its body, or just the yes/no.
-fn sunday_guests(shape: Int) -> Interview {
-  (name, again) = (ask("name", "", :text), ask("more", "", :yes_no))
-  sunday = Condition.equals("day", :text("Sun"))
-  var interview = Interview(Form([
-    ask("year", "", :text),
-    ask("day", "", :text, depends_on: ["year"]),
-    match shape {
-      0 => :when(sunday, [:while_yes("more", [name, again])])
-      1 => :while_yes("more", [:when(sunday, [name, again])])
-      else => :while_yes("more", [name, :when(sunday, [again])])
-    },
-  ]))
-
-  reply(edit interview, texts(["2026", "Sun"]))
-  reply(edit interview, [:text("Ann"), :yes_no(true), :text("Bob"), :yes_no(false)])
-  interview
-}
-
-test "a round can't be put back after a yes/no that's skipped or undecided" {
-  var interview = sunday_guests(each(0..3))
-  interview.apply(:remove(more, 2))
-  say(edit interview, [each(("day", "Mon"), ("year", "2027"))])
-  expect_refused(interview, :put_back(more), :cannot_say_yes(more))
-}
-
-test "round 1 needs no yes, so it can be put back off the route" {
-  var interview = sunday_guests(each(0..3))
-  before = submitted(interview)
-  interview.apply(:remove(more, 1))
-  say(edit interview, [("day", "Mon")])
-  interview.apply(:put_back(more))
-  say(edit interview, [("day", "Sun")])
-  expect submitted(interview) == before
-}
-
 test "round 1 is on the route if its questions are undecided, but not if its section is" {
-  var outside = sunday_guests(0), inside = sunday_guests(1)
+  var outside = sunday_guests(:whole_section), inside = sunday_guests(:each_round)
   say(edit outside, [("year", "2027")])
   expect_refused(outside, :remove(more, 1), :no_such_round(more))
 

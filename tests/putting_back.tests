@@ -1,12 +1,62 @@
-// Putting a round back into an "add another" section mustn't cost anyone their place.
+// When a round can't be put back into an "add another" section, and that putting one back costs
+// nobody their place.
 
 import random
 import ../retrace { Condition, Form, Interview, Step, Stop, Value, ask, at }
-import ./helpers { expect_refused, outline, reply, submitted }
-import ./samples { asked_before_each, yearly }
+import ./helpers { expect_refused, outline, reply, say, submitted }
+import ./samples { OnSundays, asked_before_each, household, sunday_guests, yearly }
 
 const more = at("more")
 const year = at("year")
+
+test "nobody can be put back if nobody was removed" {
+  expect_refused(household(), :put_back(more), :nothing_to_put_back(more))
+}
+
+test "a round can't be put back while the yes before it has to wait" {
+  var interview = household(["born"])
+  interview.apply(:remove(more, 4))
+  interview.answer(at("name", ["3"]), :text("Si"))
+  expect_refused(interview, :put_back(more), :cannot_say_yes(more))
+}
+
+test "a round can't be put back after a yes/no that's skipped or undecided" {
+  var interview = sunday_guests(each(OnSundays.all))
+  interview.apply(:remove(more, 2))
+  say(edit interview, [each(("day", "Mon"), ("year", "2027"))])
+  expect_refused(interview, :put_back(more), :cannot_say_yes(more))
+}
+
+test "round 1 needs no yes, so it can be put back off the route" {
+  var interview = sunday_guests(each(OnSundays.all))
+  before = submitted(interview)
+  interview.apply(:remove(more, 1))
+  say(edit interview, [("day", "Mon")])
+  interview.apply(:put_back(more))
+  say(edit interview, [("day", "Sun")])
+  expect submitted(interview) == before
+}
+
+test "someone can't take a lower number while that round is on hold" {
+  var interview = household(["name"])
+  interview.apply(:remove(more, 4))
+  interview.answer(at("name", [each("1", "2")]), :text("Jo"))
+  expect_refused(interview, :put_back(more), :rounds_on_hold(more))
+}
+
+test "someone can't take the number of an empty round while a later one is on hold" {
+  var interview = household(["name"])
+  interview.apply(:remove(more, 4))
+
+  // An empty round is removed from the end, and put back in front of Bob.
+  interview.answer(at("more", ["3"]), :yes_no(true))
+  interview.apply(:remove(more, 4))
+  interview.answer(at("more", ["1"]), :yes_no(false))
+  interview.apply(:put_back(more))
+  interview.answer(at("name", ["1"]), :text("Jo"))
+  expect interview.fates().get(at("name", ["2"])) is none
+  expect_refused(interview, :put_back(more), :rounds_on_hold(more))
+}
 
 test "someone can't be put back ahead of an earlier person who's on hold" {
   var interview = yearly(["Ann", "Bob", "Cy"])

@@ -1,7 +1,7 @@
 // Forms and finished interviews that the tests in several files start from.
 
-import ../retrace { Form, Interview, Step, ask, at }
-import ./helpers { reply }
+import ../retrace { Condition, Form, Interview, Step, Value, ask, at }
+import ./helpers { reply, texts }
 
 pub fn pay_steps(bonus_depends_on: List<Text> = ["pay"]) -> List<Step> {
   [
@@ -60,5 +60,50 @@ pub fn asked_before_each() -> Interview {
   ]))
 
   reply(edit interview, [:yes_no(true), :text("Ann"), :yes_no(true), :text("Bob"), :yes_no(false)])
+  interview
+}
+
+pub fn household_form(more_depends_on: List<Text> = []) -> Form {
+  Form([
+    :while_yes("more", [
+      ask("name", "", :text),
+      ask("born", "", :number(1900, 2100), depends_on: ["name"]),
+      ask("more", "", :yes_no, more_depends_on),
+    ]),
+    ask("rent", "", :text, depends_on: ["name"]),
+    ask("phone", "", :text),
+  ])
+}
+
+pub fn person(name: Str, born: Int, is_more: Bool) -> List<Value> {
+  [:text(name), :number(born), :yes_no(is_more)]
+}
+
+pub fn household(more_depends_on: List<Text> = []) -> Interview {
+  var interview = Interview(household_form(more_depends_on))
+  reply(edit interview, person("Ann", 1970, true) + person("Bob", 1980, true))
+  reply(edit interview, person("Cy", 1990, true) + person("Di", 2000, false))
+  reply(edit interview, texts(["900", "555"]))
+  interview
+}
+
+// What's inside a branch that's only taken on Sundays.
+pub type OnSundays = whole_section | each_round | yes_no_only
+
+pub fn sunday_guests(on_sundays: OnSundays) -> Interview {
+  (name, again) = (ask("name", "", :text), ask("more", "", :yes_no))
+  sunday = Condition.equals("day", :text("Sun"))
+  var interview = Interview(Form([
+    ask("year", "", :text),
+    ask("day", "", :text, depends_on: ["year"]),
+    match on_sundays {
+      :whole_section => :when(sunday, [:while_yes("more", [name, again])])
+      :each_round => :while_yes("more", [:when(sunday, [name, again])])
+      :yes_no_only => :while_yes("more", [name, :when(sunday, [again])])
+    },
+  ]))
+
+  reply(edit interview, texts(["2026", "Sun"]))
+  reply(edit interview, [:text("Ann"), :yes_no(true), :text("Bob"), :yes_no(false)])
   interview
 }
