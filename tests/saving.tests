@@ -79,6 +79,11 @@ test "odd names of rounds and the largest numbers are saved exactly" {
   expect later == interview and later.value(at("cost", [name, "1"])) == cost
 }
 
+test "a context reads back from its JSON as it was" {
+  context = copy try under_way().stop(at("price"))?.context
+  expect not context.is_empty() and json.decode<Context>(json.encode(context)) == context
+}
+
 test "other JSON isn't mistaken for an empty memory" {
   expect json.decode<Memory>(each(`{}`, `[]`, "")) fails json.Error { .. }
 }
@@ -112,27 +117,4 @@ test "an answer to a question that was removed is dormant, even while the route 
     Form([ask("kind", "", :text), :when(:equals("kind", :text("x")), [ask("seats", "", :text)])])
   fates = Interview.resume(revised, under_way().memory).fates()
   expect fates.get(at("seats")) == :on_hold and fates.get(at("price")) == :dormant
-}
-
-test "a context that was sent with a question shows when the reply is out of date" {
-  var interview = under_way()
-  sent = json.encode(try (try interview.stop(at("price"))).context)
-  expect interview.stop(at("price"))?.context == json.decode<Context>(sent)
-  say(edit interview, [("country", "DE")])
-  expect interview.stop(at("price"))?.context != json.decode<Context>(sent)
-}
-
-test "answering with the offer that was shown keeps that value, even if the offer has changed" {
-  var interview = under_way()
-  say(edit interview, [("country", "DE")])
-  shown = copy try interview.stop(at("price"))
-  :needs_confirming(offer) = shown.status else panic("the price was given for another country")
-
-  // Another tab changes the French price, and leaves the context as the first one saw it.
-  say(edit interview, [("country", "FR"), ("price", "900"), ("country", "DE")])
-  expect interview.stop(at("price"))?.context == shown.context
-  expect outline(interview) == "country=DE plan=solo price~900"
-
-  interview.answer(at("price"), offer.value)
-  expect outline(interview) == "country=DE plan=solo price=9"
 }

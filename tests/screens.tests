@@ -2,7 +2,7 @@
 
 import random { Rng }
 import ../retrace { Edit, Form, Interview, Place, Step, Value, ask, at }
-import ./helpers { numbers, reply, resumed, say, submitted, texts, values_at }
+import ./helpers { numbers, outline, reply, resumed, say, submitted, texts, values_at }
 import ./random_forms { random_texts, random_value }
 import ./samples { pay_steps }
 
@@ -48,6 +48,35 @@ test "a screen is out of date while its question has another answer" {
   expect not screen.is_current(interview)
   say(edit interview, [("employer", "Acme Ldt")])
   expect screen.is_current(interview)
+}
+
+test "a screen is out of date once its question has another context" {
+  var interview = job()
+  screen = show(interview, at("pay"))
+  context = copy interview.stop(at("pay"))?.context
+  say(edit interview, [("employer", "Globex")])
+  expect interview.stop(at("pay"))?.context != context
+  expect not screen.is_current(interview)
+}
+
+test "a screen is out of date once its offer has changed, though its context hasn't" {
+  var interview = job()
+  say(edit interview, [("employer", "Globex")])
+  screen = show(interview, at("pay"))
+  context = copy interview.stop(at("pay"))?.context
+  expect outline(interview) == "employer=Globex pay~100 bonus…"
+
+  // Another tab changes the pay at the first employer, and comes back.
+  say(edit interview, [("employer", "Acme Ldt")])
+  interview.answer(at("pay"), :number(900))
+  say(edit interview, [("employer", "Globex")])
+  expect interview.stop(at("pay"))?.context == context
+  expect not screen.is_current(interview)
+
+  // When the screen is shown again, they turn down the new offer.
+  expect outline(interview) == "employer=Globex pay~900 bonus…"
+  interview.answer(at("pay"), :number(100))
+  expect outline(interview) == "employer=Globex pay=100 bonus~5"
 }
 
 test "a screen is out of date if a revised form changes its question's context" {
