@@ -1,8 +1,9 @@
 // Checks that an edit's time grows about in proportion to the saved progress. Two sizes are
 // compared with each other, so the speed of the machine doesn't matter.
 
-import json
-import retrace { Context, Edit, Fact, Form, Interview, Memory, Place, Step, Value, ask, at }
+import retrace { Edit, Fact, Form, Interview, Step, ask, at }
+import ./support/saves { Save }
+import ./support/timing { Timings }
 
 const small = 500
 const scale = 64
@@ -30,16 +31,16 @@ fn main() {
   )
 }
 
-fn compare(title: Str, few: Map<Text, Duration>, many: Map<Text, Duration>) {
-  for call, short in few {
-    long = many.get(call) else panic("both sizes make the same calls")
+fn compare(title: Str, few: Timings, many: Timings) {
+  for call, short in few.best {
+    long = many.of(call)
     Console.print("{title}: {call} grew from {short} to {long}")
     if long > short * most_time { fail Superlinear { call: "{title}: {call}" } }
   }
 }
 
 // Each edit is of the first round, so that all the others move.
-fn times(style: Style, size: Size) -> Map<Text, Duration> {
+fn times(style: Style, size: Size) -> Timings {
   who = at("who")
   var changes: List<(Text, Edit)> = if style == :listed {
     [("renaming", :rename(who, "1", "one")), ("renaming back", :rename(who, "one", "1"))]
@@ -53,57 +54,47 @@ fn times(style: Style, size: Size) -> Map<Text, Duration> {
     ("correcting back", :correct(name, "person 1")),
   ]
 
-  var interview = finished(style, size), best = Map<Text, Duration>()
+  var interview = finished(style, size), timings = Timings {}
   for _ in 0..3 {
     for (call, change) in changes {
-      time(edit best, "a preview of {call}", () => { _ = interview.preview_edit(change) })
-      time(edit best, call, () => interview.apply(change))
+      timings.time("a preview of {call}", () => { _ = interview.preview_edit(change) })
+      timings.time(call, () => interview.apply(change))
     }
   }
 
   _ = interview.submit()
-  best
+  timings
 }
 
 // Two places have answers from many years, and each year has the same pay under each spelling.
-fn times_with_both_spellings(years: Size) -> Map<Text, Duration> {
+fn times_with_both_spellings(years: Size) -> Timings {
   job = Form([
     ask("year", "", :number(1, years)),
     ask("employer", "", :text, depends_on: ["year"]),
     ask("pay", "", :text, depends_on: ["employer"]),
   ])
 
-  var employers = List<Text>(), pays = List<Text>()
+  var save = Save {}
+  save.add(at("year"), :number(1))
   for number in 1..=years {
     year = Fact { place: at("year"), value: :number(number) }
-    employers.push(answer(:text("Ldt"), [year]))
+    save.add(at("employer"), :text("Ldt"), [year])
     for spelling in ["Ltd", "Ldt"] {
       employer = Fact { place: at("employer"), value: :text(spelling) }
-      pays.push(answer(:text("pay of {number}"), [employer, copy year]))
+      save.add(at("pay"), :text("pay of {number}"), [employer, copy year])
     }
   }
 
-  memory = saved([
-    entry("year", [], :number(1)),
-    history(at("employer"), employers),
-    history(at("pay"), pays),
-  ])
+  memory = save.memory()
   change = Edit.correct(at("employer"), "Ltd")
-  var best = Map<Text, Duration>()
+  var timings = Timings {}
   for _ in 0..3 {
     var interview = Interview.resume(job, memory)
-    time(edit best, "a preview of correcting", () => { _ = interview.preview_edit(change) })
-    time(edit best, "correcting", () => interview.apply(change))
+    timings.time("a preview of correcting", () => { _ = interview.preview_edit(change) })
+    timings.time("correcting", () => interview.apply(change))
   }
 
-  best
-}
-
-fn time<E>(edit best: Map<Text, Duration>, name: Str, call: fn() fails E) fails E {
-  start = Clock.monotonic()
-  call()
-  taken = Clock.monotonic() - start
-  best[name] = min(best.get(name) else taken, taken)
+  timings
 }
 
 // The rent's context has everyone's name.
@@ -117,33 +108,18 @@ fn form(style: Style, size: Size) -> Form {
   })
 }
 
-// The answers go in by way of JSON, since each call of `answer` retraces the route.
 fn finished(style: Style, size: Size) -> Interview {
   rounds = List.filled_by(size, index => "{index + 1}")
   names = rounds.map(round => Fact { place: at("name", [round]), value: :text("person {round}") })
-  var entries = List<Text>()
-  if style == :counted { entries.push(entry("who", [], :number(size))) }
-  if style == :listed { entries.push(entry("who", [], :items(rounds))) }
+  var save = Save {}
+  if style == :counted { save.add(at("who"), :number(size)) }
+  if style == :listed { save.add(at("who"), :items(rounds)) }
   for index, round in rounds {
-    entries.push(entry("name", [round], names[index].value))
-    entries.push(entry("job", [round], :text("cook"), [names[index]]))
-    if style == :add_another {
-      entries.push(entry("who", [round], :yes_no(index + 1 < size)))
-    }
+    save.add(at("name", [round]), names[index].value)
+    save.add(at("job", [round]), :text("cook"), [names[index]])
+    if style == :add_another { save.add(at("who", [round]), :yes_no(index + 1 < size)) }
   }
 
-  entries.push(entry("rent", [], :text("900"), names.sorted_by(fact => fact.place)))
-  Interview.resume(form(style, size), saved(entries))
-}
-
-fn saved(entries: [Text]) -> Memory { json.decode<Memory>("\{\"answers\":[{entries.join(",")}]}") }
-
-fn entry(id: Str, rounds: List<Text>, value: Value, context: Context = []) -> Text {
-  history(at(id, rounds), [answer(value, context)])
-}
-
-fn history(place: Place, answers: [Text]) -> Text { "[{json.encode(place)},[{answers.join(",")}]]" }
-
-fn answer(value: Value, context: Context) -> Text {
-  "\{\"value\":{json.encode(value)},\"context\":{json.encode(context)}}"
+  save.add(at("rent"), :text("900"), names.sorted_by(fact => fact.place))
+  Interview.resume(form(style, size), save.memory())
 }

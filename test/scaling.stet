@@ -1,10 +1,12 @@
 // Checks that no call on a large interview takes much longer than retracing its route does. The
 // times are compared with each other, so the speed of the machine doesn't matter.
 
-import json { Json }
-import retrace { Fact, Form, Interview, Memory, Place, Step, Value, ask, at }
+import retrace { Fact, Form, Interview, Place, Step, ask, at }
+import ./support/saves { Save }
+import ./support/timing { fastest }
 
 const size = 20_000
+const runs = 3
 
 // These calls take up to 5 times as long as `answer`, and over 50 if they compare every two places.
 const most_retraces = 20
@@ -60,48 +62,36 @@ fn branch(suffix: Str) -> List<Step> {
   ]
 }
 
-// Answers yes at each place. It goes by way of JSON, since each call of `answer` retraces the
-// route.
+// Answers yes at each place.
 fn finished(steps: [Step], places: [Place]) -> Interview {
-  year = json.encode(Fact { place: at("year"), value: :number(2026) })
-  var entries = List<Text>()
-  entries.push(entry(at("year"), :number(2026), ""))
-  entries.push(entry(at("count"), :number(size), ""))
-  for place in places { entries.push(entry(place, :yes_no(true), year)) }
+  year = Fact { place: at("year"), value: :number(2026) }
+  var save = Save {}
+  save.add(year.place, year.value)
+  save.add(at("count"), :number(size))
+  for place in places { save.add(place, :yes_no(true), [copy year]) }
 
   first: List<Step> = [ask("year", "", :number(2026, 2027)), ask("count", "", :number(0, size))]
-  saved = json.decode<Memory>("\{\"answers\":[{entries.join(",")}]}")
-  interview = Interview.resume(Form(first + steps), saved)
+  interview = Interview.resume(Form(first + steps), save.memory())
   _ = interview.submit()
   interview
-}
-
-fn entry(place: Place, value: Value, context: Str) -> Text {
-  "[{json.encode(place)},[\{\"value\":{json.encode(value)},\"context\":[{context}]}]]"
 }
 
 fn check_calls(shape: Str, before: Interview) {
   var after = copy before
   year = at("year")
-  retrace = fastest(() => after.answer(year, :number(2027)))
-  check("{shape}: submit", retrace, fastest(() => { _ = before.submit() }))
-  check("{shape}: fates", retrace, fastest(() => { _ = after.fates() }))
-  check("{shape}: preview", retrace, fastest(() => { _ = before.preview(year, :number(2027)) }))
-  check("{shape}: preview back", retrace, fastest(() => { _ = after.preview(year, :number(2026)) }))
+  retrace = fastest(runs, () => after.answer(year, :number(2027)))
+  check("{shape}: submit", retrace, fastest(runs, () => { _ = before.submit() }))
+  check("{shape}: fates", retrace, fastest(runs, () => { _ = after.fates() }))
+  check("{shape}: preview", retrace, fastest(runs, () => {
+    _ = before.preview(year, :number(2027))
+  }))
+
+  check("{shape}: preview back", retrace, fastest(runs, () => {
+    _ = after.preview(year, :number(2026))
+  }))
 }
 
 fn check(call: Str, retrace: Duration, taken: Duration) {
   Console.print("{call} took {taken}, and answer {retrace}")
   if taken > retrace * most_retraces { fail TooSlow { call } }
-}
-
-fn fastest<E>(call: fn() fails E) -> Duration fails E {
-  var best = 24h
-  for _ in 0..3 {
-    start = Clock.monotonic()
-    call()
-    best = min(best, Clock.monotonic() - start)
-  }
-
-  best
 }

@@ -2,7 +2,9 @@
 // Two sizes are compared with each other, so the speed of the machine doesn't matter.
 
 import json
-import retrace { Form, Interview, Memory, Step, Value, ask, at }
+import retrace { Form, Interview, Step, ask, at }
+import ./support/saves { Save }
+import ./support/timing { fastest }
 
 const scale = 16
 
@@ -58,24 +60,13 @@ fn check_time(shape: Str, first: Step, outer: List<Text>) {
   if large > small * most_time { fail Superlinear { what: "{shape}: the time of a change" } }
 }
 
-// The kinds go in by way of JSON, since each call of `answer` retraces the route.
 fn time_to_change(first: Step, outer: List<Text>, count: Size) -> Duration {
   places = names(count).map(name => at("kind", (copy outer) + [name]))
-  entries = places.map(place => {
-    "[{json.encode(place)},[\{\"value\":{json.encode(Value.text("dog"))},\"context\":[]}]]"
-  })
+  var save = Save {}
+  for place in places { save.add(place, :text("dog")) }
 
-  saved = json.decode<Memory>("\{\"answers\":[{entries.join(",")}]}")
-  var interview = Interview.resume(pets_form(first), saved)
+  var interview = Interview.resume(pets_form(first), save.memory())
   interview.answer(at("pets"), :items(names(count)))
   interview.answer(at("years"), :items(outer))
-
-  var best = 24h
-  for _ in 0..5 {
-    start = Clock.monotonic()
-    interview.answer(places[0], :text("cat"))
-    best = min(best, Clock.monotonic() - start)
-  }
-
-  best
+  fastest(5, () => interview.answer(places[0], :text("cat")))
 }

@@ -3,6 +3,7 @@
 
 import retrace { Condition, Edit, Form, Interview, Place, Preview, Step, Value, ask, at }
 import unix
+import ./support/timing { Timings }
 
 const people = 100_000
 const block_size = 100
@@ -54,19 +55,18 @@ fn check_times(shape: Shape) {
   before = started(shape)
   Gate { place, open, .. } = gate(shape)
   removal = Edit.remove(at("people"), 1)
-  var best = Map<Text, Duration>()
+  var timings = Timings {}
   for _ in 0..5 {
     var answered = copy before, edited = copy before
-    time(edit best, "answer", () => answered.answer(place, open))
-    time(edit best, "preview", () => { _ = before.preview(place, open) })
-    time(edit best, "fates", () => { _ = before.fates() })
-    time(edit best, "apply", () => edited.apply(removal))
-    time(edit best, "preview_edit", () => { _ = before.preview_edit(removal) })
+    timings.time("answer", () => answered.answer(place, open))
+    timings.time("preview", () => { _ = before.preview(place, open) })
+    timings.time("fates", () => { _ = before.fates() })
+    timings.time("apply", () => edited.apply(removal))
+    timings.time("preview_edit", () => { _ = before.preview_edit(removal) })
   }
 
   for (call, basis) in [("preview", "answer"), ("fates", "answer"), ("preview_edit", "apply")] {
-    taken = best.get(call) else panic("it was timed")
-    usual = best.get(basis) else panic("it was timed")
+    (taken, usual) = (timings.of(call), timings.of(basis))
     Console.print("{shape}: {call} took {taken}, and {basis} {usual}")
     if taken > usual * most_times { fail TooCostly { call: "{shape}: {call}" } }
   }
@@ -113,11 +113,4 @@ fn gate(shape: Shape) -> Gate {
 fn peak_memory() -> Int {
   :ok(_, _, bytes) = Process.resource_usage() else panic("a process can read its own usage")
   bytes
-}
-
-fn time<E>(edit best: Map<Text, Duration>, name: Str, call: fn() fails E) fails E {
-  start = Clock.monotonic()
-  call()
-  taken = Clock.monotonic() - start
-  best[name] = min(best.get(name) else taken, taken)
 }
