@@ -26,17 +26,24 @@ The route:
 - A question that the route skipped fails `equals`, `includes` and `at_least`, and ends a `while_yes`. It's absent from a context, which differs from having any answer.
 - Where an id means several rounds, one of those tests passes if any round's answer does, but it's undecided until all of those answers stand. A question or a branch waits for no other round.
 - `all_of`, `any_of` and `none_of` are decided as soon as one part decides them.
+- A `custom` condition gets its answers in the order of its ids, and each question's rounds in the order of the route.
 - A question can't refer to an earlier round of its own section.
 - An answer inside an undecided branch or section is on hold, even if something else would keep it off the route or stop it from counting.
 - The route isn't known while a branch or section is undecided, even one that has no steps.
 
+Shared rounds:
+- Sections with different drivers share nothing, even if their rounds have the same names.
+- Each section around an earlier question is matched separately. If `weight` is asked for each year and each pet, then in a later section over the pets it means that pet's weight in every year.
+- Where sections with one driver are nested in each other, those around the earlier question pair off with those around the later step, outermost first. Any that's left over isn't matched. So in the round [Rex][Tom] of two nested sections over the pets, `kind` means Rex's, and there's no way to refer to Tom's.
+- A question in an earlier section can drive a section wherever all the sections around it are matched. Elsewhere it could have many answers, so `Form` fails with `cannot_drive_section`.
+
 Edits:
 - A counted section that a branch skips still has its standing count of rounds, which can be removed and put back. The owner decided this.
 - In an "add another" section that's off the route, only round 1 can be put back. The owner decided this too.
-- A removed round is named "removed #1", or by the next such name that nothing stored uses. Its answers are never on hold.
+- A removed round is named "removed #1", or by the next such name that nothing stored uses. It's saved with the rest, and follows any round around it that's moved or renamed. Its answers are never on hold, and an offer's context shows them under that name.
 - A list that drives no section can't have an item renamed, and nor can a `many_of`. Renaming an item to its own name is refused, as that name is in use.
-- A returning round displaces every later one, so its own yes/no becomes yes if any of those is on the route or has an answer on hold.
-- Putting back isn't refused for an answer that's dormant with or without the no, for one that the no only puts on hold or leaves to confirm, or if the round already says no.
+- Someone follows a removed or returning round of an "add another" section if any later round is on the route or has an answer on hold.
+- Putting back isn't refused as `would_go_dormant` for an answer that's dormant with or without the no, for one that the no only puts on hold or leaves to confirm, or if the round already says no.
 - A correction that has several clashes names the place that was first answered. An answer that no longer fits, or whose place a revised form doesn't have, can clash like any other.
 - Where a correction makes two equal answers one, that takes the old spelling's turn among the offers if the corrected place had the old text in those circumstances, and otherwise the new spelling's.
 
